@@ -1,0 +1,120 @@
+// What each screen on the wall shows, given its own parts and the signal that reaches it.
+import ./parts { Grade, Kind }
+import ./stock { Stock }
+import ./wall { Cell, Mount, Wall }
+
+// A picture can be watched through one layer of snow, and is lost under two.
+pub const lost_at = 2
+
+pub data Grades { power: Grade, tube: Grade, sweep: Grade, signal: Grade }
+
+pub fn Grades.of(self, kind: Kind) -> Grade {
+  match kind {
+    :power => @power
+    :tube => @tube
+    :sweep => @sweep
+    :signal => @signal
+  }
+}
+
+pub fn grades(stock: Stock, set: Int) -> Grades {
+  claim every kind: Kind { result.of(kind) == stock.grade(set, kind) }
+
+  Grades {
+    power: stock.grade(set, :power),
+    tube: stock.grade(set, :tube),
+    sweep: stock.grade(set, :sweep),
+    signal: stock.grade(set, :signal),
+  }
+}
+
+pub table snow_from(signal: Grade) -> Int {
+  :good  => 0
+  :tired => 1
+  :dead  => lost_at
+}
+
+// `snow` counts the layers from this set's signal stage, and from all of those before it.
+pub data Screen { set: Int, cell: Cell, grades: Grades, snow: Int }
+
+pub fn Screen.is_working(self) -> Bool {
+  @grades.power != :dead and @grades.tube != :dead and @grades.sweep != :dead and @snow < lost_at
+}
+
+pub fn Screen.is_flawless(self) -> Bool {
+  @grades.power == :good and @grades.tube == :good and @grades.sweep == :good and @snow == 0
+}
+
+// The snow on each screen of a chain that has these signal stages.
+fn snow_along(stages: [Grade]) -> List<Int> {
+  claim result.size == stages.size
+  claim every i, snow in result { snow == stages[..i + 1].sum(snow_from) }
+
+  var layers = List<Int>(), total = 0
+  for i, stage in stages {
+    invariant total == stages[..i].sum(snow_from)
+
+    total += snow_from(stage)
+    layers.push(total)
+  }
+
+  layers
+}
+
+fn stages_of(stock: Stock, wall: Wall) -> List<Grade> {
+  wall.mounts.map(mount => stock.grade(mount.set, :signal))
+}
+
+// The wall's screens, in the cable's order.
+pub fn survey(stock: Stock, wall: Wall) -> List<Screen> {
+  claim result.size == wall.mounts.size
+  claim every i, screen in result {
+    screen.set == wall.mounts[i].set
+      and screen.cell == wall.mounts[i].cell
+      and screen.grades == grades(stock, screen.set)
+      and screen.snow == stages_of(stock, wall)[..i + 1].sum(snow_from)
+  }
+
+  snow = snow_along(stages_of(stock, wall))
+  var screens = List<Screen>()
+  for i, mount in wall.mounts {
+    screens.push(Screen {
+      set: mount.set,
+      cell: mount.cell,
+      grades: grades(stock, mount.set),
+      snow: snow[i],
+    })
+  }
+
+  screens
+}
+
+// Whatever happens to the signal stage at one position, every screen before it is exactly as it
+// was.
+pub proof fn a_signal_fault_stays_downstream(before: Stock, after: Stock, wall: Wall, at: Int) {
+  require 0 <= at < wall.mounts.size
+  require every set: Int {
+    every kind: Kind {
+      (set == wall.mounts[at].set and kind == :signal)
+        or after.grade(set, kind) == before.grade(set, kind)
+    }
+  }
+
+  claim every i in 0..at { survey(after, wall)[i] == survey(before, wall)[i] }
+}
+
+// A tired stage shows on its own screen and on every later one, and a dead one puts them all out.
+pub proof fn a_poor_stage_spoils_all_after_it(stock: Stock, wall: Wall, at: Int, later: Int) {
+  require 0 <= at <= later < wall.mounts.size
+
+  spec stage = stock.grade(wall.mounts[at].set, :signal)
+  claim if stage != :good { survey(stock, wall)[later].snow > 0 }
+  claim if stage == :dead { not survey(stock, wall)[later].is_working() }
+}
+
+// Snow has no other cause. In particular, a set with no power still passes the signal on.
+pub proof fn good_stages_make_no_snow(stock: Stock, wall: Wall, at: Int) {
+  require 0 <= at < wall.mounts.size
+  require every i in 0..=at { stock.grade(wall.mounts[i].set, :signal) == :good }
+  claim survey(stock, wall)[at].snow == 0
+}
