@@ -1,0 +1,44 @@
+// What a night's show earns, in dollars.
+import ./screens { Screen }
+import ./stretch { Stretch, is_unbroken }
+import ./wall { Cell, Frame }
+
+// Someone always takes pity, so a player with no working sets and no money can still recover.
+pub const pity_tips = 3
+
+// Each car pays a dollar for each screen in the `stretch`.
+pub data Takings { stretch: Stretch, cars: Int, tips: Int }
+
+pub fn Takings.admission(self) -> Int { @stretch.area() }
+pub fn Takings.total(self) -> Int { @cars * @admission() + @tips }
+
+pub fn working_cells(screens: [Screen]) -> List<Cell> {
+  claim every cell: Cell {
+    result.has(cell) == any screen in screens { screen.cell == cell and screen.is_working() }
+  }
+
+  screens.filter(screen => screen.is_working()).map(screen => screen.cell)
+}
+
+pub fn count(frame: Frame, screens: [Screen]) -> Takings {
+  // Nobody pays for a screen that doesn't work, and no larger rectangle is overlooked.
+  claim every cell: Cell {
+    if result.stretch.has(cell) {
+      any screen in screens { screen.cell == cell and screen.is_working() }
+    }
+  }
+
+  claim every other: Stretch {
+    if is_unbroken(other, frame, working_cells(screens)) { other.area() <= result.admission() }
+  }
+
+  claim result.total()
+    == frame.cars * result.stretch.width() * result.stretch.height() + result.tips
+  claim result.total() > 0
+
+  Takings {
+    stretch: stretch.largest(frame, working_cells(screens)),
+    cars: frame.cars,
+    tips: pity_tips + screens.count(screen => screen.is_flawless()),
+  }
+}
