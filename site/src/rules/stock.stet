@@ -93,6 +93,20 @@ pub fn Stock.receive(edit self, junk: Junk) -> Int {
   set
 }
 
+pub fn Stock.receive_all(edit self, sets: [Junk]) {
+  claim @has_kept(old self)
+  claim @parts.size == old @parts.size + 4 * sets.size
+
+  for junk in sets { _ = @receive(junk) }
+}
+
+// Everything that `earlier` had is still here, unmoved and no more worn.
+pub spec fn Stock.has_kept(self, earlier: Stock) -> Bool {
+  (every id, part in earlier.parts {
+    @parts.get(id) == part and @places.get(id) == earlier.places[id]
+  }) and every set, cabinet in earlier.cabinets { @cabinets.get(set) == cabinet }
+}
+
 // A loose part goes in a drawer, unless it's dead.
 fn home_for(part: Part) -> Place {
   if part.grade() == :dead { :scrap_bin } else { :drawer }
