@@ -1,14 +1,11 @@
-import ./parts { Junk, Wear }
+import ./fixtures { tv }
+import ./parts { Junk }
 
 fn chain(sets: [Junk]) -> List<Screen> {
   var stock = Stock(), wall = Wall()
   cells = wall.frame.cells()
   for i, junk in sets { wall.hang(stock.receive(junk), cells[i]) }
   survey(stock, wall)
-}
-
-fn tv(power: Wear = 0, tube: Wear = 0, sweep: Wear = 0, signal: Wear = 0) -> Junk {
-  Junk { model: :pop, power, tube, sweep, signal }
 }
 
 test "one tired signal stage makes snow from there on, and a second loses the picture" {

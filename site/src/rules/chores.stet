@@ -1,0 +1,50 @@
+// Shortcuts that save a player from doing many small jobs by hand. They only use Game.work.
+import ./game { Game }
+import ./parts { Grade, Kind }
+import ./stock { Stock }
+import ./stretch
+import ./takings
+import ./wall { Cell }
+
+// The spares that fit one of a set's sockets, with the least worn first.
+pub fn spares_for(stock: Stock, set: Int, kind: Kind) -> List<Int> {
+  stock.ids_in(:drawer)
+    .filter(id => stock.parts[id].kind == kind and stock.can_fit(id, set))
+    .sorted_by(id => stock.parts[id].wear)
+}
+
+// The best spare for a socket, if it's of a better grade than what's there.
+fn upgrade_for(stock: Stock, set: Int, kind: Kind) -> Int? {
+  grade = stock.grade(set, kind)
+  if grade == :good { return none }
+  spare = try spares_for(stock, set, kind).first()
+  if Int(stock.parts[spare].grade()) < Int(grade) { spare } else { none }
+}
+
+pub fn can_mend(stock: Stock, set: Int) -> Bool {
+  Kind.all.any(kind => upgrade_for(stock, set, kind) is not none)
+}
+
+// Spares may run short, so dead parts are replaced before tired ones, and earlier sets before
+// later.
+pub fn mend(edit game: Game, sets: [Int]) {
+  claim game.stock.parts == old game.stock.parts
+
+  for grade in [Grade.dead, Grade.tired] {
+    for set in sets {
+      for kind in Kind.all {
+        if game.stock.grade(set, kind) != grade { continue }
+        if upgrade_for(game.stock, set, kind) is some(spare) { game.work(:fit(spare, set)) }
+      }
+    }
+  }
+}
+
+// The empty cell where one more working screen would make the largest rectangle.
+pub fn best_free_cell(game: Game) -> Cell? {
+  frame = game.wall.frame
+  working = takings.working_cells(game.screens())
+  frame.cells()
+    .filter(cell => game.wall.set_at(cell) is none)
+    .min_by(cell => -stretch.largest(frame, working + [cell]).area())
+}

@@ -1,0 +1,62 @@
+import ./fixtures { game_with, tv }
+
+test "mending fits the least worn spare, and leaves good parts alone" {
+  var game = game_with([tv(power: 70, tube: 50)], floor: [tv(power: 30), tv(power: 10)])
+  game.work(:strip(1))
+  game.work(:strip(2))
+  expect can_mend(game.stock, 0)
+  mend(edit game, [0])
+  expect game.stock.ids_in(:in_set(0)) == [1, 2, 3, 8]
+  expect not can_mend(game.stock, 0)
+}
+
+test "the only spare goes to a dead socket before a tired one" {
+  var game = game_with([tv(tube: 70), tv(tube: 100)], floor: [tv()])
+  game.work(:strip(2))
+  mend(edit game, [0, 1])
+  expect game.screens().map(screen => screen.grades.tube) == [:tired, :good]
+}
+
+test "a new set goes where it completes a rectangle" {
+  var game = game_with([tv(), tv(), tv()])
+  game.work(:hang(2, Cell { column: 0, row: 1 }))
+  expect best_free_cell(game) == Cell { column: 1, row: 1 }
+  expect best_free_cell(game_with([tv(); 6])) is none
+}
+
+fn works_alone(game: Game, set: Int) -> Bool {
+  game.stock.grade(set, :signal) == :good
+    and Kind.all.all(kind => game.stock.grade(set, kind) != :dead)
+}
+
+// A plain way to play a day: buy what's needed, hang what works, and strip the rest.
+fn play_a_day(edit game: Game) {
+  is_full = game.wall.mounts.size == game.wall.frame.cells().size
+  if is_full { game.build() }
+  if game.takings().admission() < game.wall.frame.cells().size {
+    for index in reverse 0..3 { game.bid(index, :sure) }
+  }
+
+  mend(edit game, game.wall.sets())
+  for set in game.wall.sets() {
+    if not works_alone(game, set) { game.work(:take_down(set)) }
+  }
+
+  for set in game.floor() {
+    mend(edit game, [set])
+    if works_alone(game, set) and best_free_cell(game) is some(cell) {
+      game.work(:hang(set, cell))
+    } else {
+      game.work(:strip(set))
+    }
+  }
+
+  mend(edit game, game.wall.sets())
+  game.hold_show()
+}
+
+test "plain play outgrows the wear, and finishes the tower in two to six weeks" {
+  var game = Game(each(0..20))
+  while game.finished_on is none and game.night <= 42 { play_a_day(edit game) }
+  expect game.finished_on is some(night) and night >= 14
+}

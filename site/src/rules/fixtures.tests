@@ -1,0 +1,40 @@
+// Games that are set up by hand, for the tests of the rules and of the page.
+import json
+import ./auction { Lot }
+import ./game { Game }
+import ./parts { Junk, Model, Wear }
+import ./stock { Stock }
+import ./wall { Frame, Wall }
+
+pub fn tv(
+  model: Model = :pop,
+  power: Wear = 0,
+  tube: Wear = 0,
+  sweep: Wear = 0,
+  signal: Wear = 0,
+) -> Junk {
+  Junk { model, power, tube, sweep, signal }
+}
+
+// The `hung` sets fill the frame from its bottom left, and are cabled in that order. Only its own
+// module can build a Game, so this one is read from a save.
+pub fn game_with(
+  hung: [Junk],
+  floor: [Junk] = [],
+  frame: Frame = :crates,
+  cash: Int = 0,
+  lots: List<Lot> = [],
+) -> Game {
+  var stock = Stock(), wall = Wall()
+  while wall.frame != frame { wall.enlarge() }
+  for i, junk in hung { wall.hang(stock.receive(junk), frame.cells()[i]) }
+  stock.receive_all(floor)
+  save = json.fill(
+    `{"stock": ?, "wall": ?, "lots": ?, "cash": ?, "night": 1, "seed": 1}`,
+    stock,
+    wall,
+    lots,
+    cash,
+  )
+  json.try_decode<Game>(save) else panic("the fixture isn't a valid save")
+}
