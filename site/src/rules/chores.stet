@@ -46,5 +46,5 @@ pub fn best_free_cell(game: Game) -> Cell? {
   working = takings.working_cells(game.screens())
   frame.cells()
     .filter(cell => game.wall.set_at(cell) is none)
-    .min_by(cell => -stretch.largest(frame, working + [cell]).area())
+    .min_by(cell => -stretch.largest(frame, copy working + [cell]).area())
 }

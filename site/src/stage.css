@@ -1,0 +1,2 @@
+.stage { position: relative; container-type: size; overflow: hidden }
+canvas { position: absolute; inset: 0; width: 100%; height: 100% }
