@@ -8,3 +8,4 @@ var first_game = new_game()
 live save = storage.slot("tower", @first_game)
 
 pub live game = @save.value
+pub live screens = @game.screens()

@@ -1,17 +1,21 @@
 // The canvas, and the controls that lie over it.
 import browser
-import ./paint/scene
+import ./paint/picture { Picture }
+import ./paint/scene { Scene }
 import ./paint/shapes
 import ./play
 
+live shown = Scene { game: play.game, screens: play.screens }
+
 fn animate(canvas: HTMLCanvasElement) {
   pen = canvas.get_context("2d") else return
+  var picture = Picture.new() else return
   loop {
     now = await Window.next_frame()
     is_still = Window.matches_media("(prefers-reduced-motion: reduce)")
     density = min(window.device_pixel_ratio, 2.0)
     shapes.resize(canvas, F64(canvas.client_width) * density, F64(canvas.client_height) * density)
-    scene.paint(pen, play.game, if is_still { 1.0 } else { now / 1000.0 })
+    scene.paint(pen, edit picture, @shown, if is_still { 1.0 } else { now / 1000.0 })
   }
 }
 

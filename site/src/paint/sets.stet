@@ -1,0 +1,16 @@
+// The sets on the wall.
+import browser
+import ../rules/game { Game }
+import ../rules/screens { Screen }
+import ./cabinet
+import ./layout
+import ./picture { Picture }
+import ./shapes { Pen }
+
+pub fn paint(pen: Pen, game: Game, screens: [Screen], picture: Picture) {
+  for screen in screens {
+    cell = layout.cell_area(game.wall.frame, screen.cell)
+    model = game.stock.cabinets[screen.set].model
+    cabinet.paint(pen, cell, model, screen.grades, glass => picture.copy_piece(pen, glass))
+  }
+}
