@@ -1,5 +1,6 @@
 // The canvas, and the controls that lie over it.
 import browser
+import ./cells { Cells }
 import ./paint/picture { Picture }
 import ./paint/scene { Scene }
 import ./paint/shapes
@@ -27,5 +28,6 @@ pub view Stage() {
       aria-label="A wall of televisions beside a desert highway"
       on.mount={await animate(element)}
     ></canvas>
+    <Cells/>
   </div>
 }

@@ -2,14 +2,27 @@
 // screen copies the piece that lies behind its glass.
 import browser
 import ./layout { Area }
-import ./shapes { Pen }
+import ./shapes { Pen, scatter }
 import ./tapes/aquarium
 
+const noise_size = 128
+
 // `area` is the part of the scene that the picture covers.
-pub type Picture { pen: Pen, area: Area }
+pub type Picture { pen: Pen, noise: HTMLCanvasElement, area: Area }
 
 pub fn Picture.new() -> Picture? {
-  Picture { pen: try shapes.spare_pen(1, 1), area: Area(0, 0, 1, 1) }
+  Picture { pen: try shapes.spare_pen(1, 1), noise: try paint_noise(), area: Area(0, 0, 1, 1) }
+}
+
+fn paint_noise() -> HTMLCanvasElement? {
+  pen = try shapes.spare_pen(noise_size, noise_size)
+  for i in 0..noise_size * noise_size {
+    gray = 15 + 225 * scatter(i, 0)
+    pen.fill_style = "rgb({gray} {gray} {gray})"
+    pen.fill_rect(i % noise_size, i / noise_size, 1, 1)
+  }
+
+  pen.canvas
 }
 
 // A tape is drawn about the origin, in units that make the picture's shorter side 100 long.
@@ -35,4 +48,14 @@ pub fn Picture.copy_piece(self, pen: Pen, piece: Area) {
   pen.draw_image(
     source, from.x, from.y, from.width, from.height, piece.x, piece.y, piece.width, piece.height,
   )
+}
+
+// Covers a piece with snow, which is another patch of the same noise twelve times a second.
+pub fn Picture.snow(self, pen: Pen, piece: Area, opacity: F64, seconds: F64) {
+  beat = (seconds * 12).to_int_clamped()
+  size = F64(noise_size / 2)
+  (x, y) = ((scatter(beat, 1) * size).floor(), (scatter(beat, 2) * size).floor())
+  pen.global_alpha = opacity
+  pen.draw_image(@noise, x, y, size, size, piece.x, piece.y, piece.width, piece.height)
+  pen.global_alpha = 1
 }

@@ -21,7 +21,7 @@ pub fn paint(pen: Pen, edit picture: Picture, scene: Scene, seconds: F64) {
   // The picture covers just the sets that are there, so it grows with the wall.
   covered = layout.area_around(built, scene.screens.map(screen => screen.cell))
   picture.play(covered, F64(pen.canvas.width) / seen.width, seconds)
-  sets.paint(pen, scene.game, scene.screens, picture)
+  sets.paint(pen, scene.game, scene.screens, picture, seconds)
 }
 
 // Fits the shot to the canvas, and returns all that can then be seen.

@@ -1,0 +1,36 @@
+// A button over each cell of the frame, so that the wall works by keyboard and can be read aloud.
+import ./paint/layout
+import ./play
+import ./rules/wall { Cell }
+import ./words
+
+pub view Cells() {
+  live frame = play.game.wall.frame
+  live shot = layout.shot(@frame)
+
+  // This fits the shot to the stage in the same way that the canvas does.
+  <div class="shot" role="group" aria-label="The wall" style.--ratio="{@shot.width / @shot.height}">
+    for cell in @frame.cells() key cell { <CellButton cell={cell}/> }
+  </div>
+}
+
+view CellButton(cell: Cell) {
+  live shot = layout.shot(play.game.wall.frame)
+  live area = layout.cell_area(play.game.wall.frame, cell)
+  live screen = play.screens.first_where(other => other.cell == cell)
+  live contents = if @screen is some(screen) {
+    "{words.set_name(play.game.stock, screen.set)}. {words.condition(screen)}"
+  } else {
+    "Empty"
+  }
+
+  <button
+    id="cell-{cell.column}-{cell.row}"
+    class="plain cell"
+    aria-label="Row {cell.row + 1}, column {cell.column + 1}: {@contents}"
+    style.left="{100 * (@area.x - @shot.x) / @shot.width}%"
+    style.top="{100 * (@area.y - @shot.y) / @shot.height}%"
+    style.width="{100 * @area.width / @shot.width}%"
+    style.height="{100 * @area.height / @shot.height}%"
+  ></button>
+}

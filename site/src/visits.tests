@@ -1,0 +1,25 @@
+// What the page's tests share.
+import json
+import test_tabs { BrowserTab, TestColor, css, open_blank_tab, wait }
+import ./rules/game { Game }
+
+pub fn open_game(game: Game) -> BrowserTab {
+  tab = open_blank_tab()
+  tab.store(:local, "tower", json.encode(game))
+  tab.set_frame_rate(4)
+  tab.visit("/")
+  wait(500ms)
+  tab
+}
+
+pub fn cell(column: Int, row: Int) -> Text { css("#cell-{column}-{row}") }
+
+// The canvas's color under a point of a cell's button. `across` and `down` run from 0 to 1.
+pub fn color_under(tab: BrowserTab, target: Str, across: F64, down: F64) -> TestColor {
+  (canvas, box) = (tab.bounding_box(css("#roadside")), tab.bounding_box(target))
+  tab.color_at(
+    css("#roadside"),
+    box.x - canvas.x + across * box.width,
+    box.y - canvas.y + down * box.height,
+  )
+}

@@ -1,0 +1,41 @@
+// How the page describes sets, parts and money.
+import ./rules/parts { Grade, Kind }
+import ./rules/screens { Screen, lost_at }
+import ./rules/stock { Stock }
+
+pub fn set_name(stock: Stock, set: Int) -> Text { "{stock.cabinets[set].model.title} #{set + 1}" }
+
+pub table symptom(kind: Kind, grade: Grade) -> Str {
+  _       | :good  => ""
+  :power  | :tired => "flickers"
+  :power  | :dead  => "won't turn on"
+  :tube   | :tired => "has gone green"
+  :tube   | :dead  => "has no picture"
+  :sweep  | :tired => "rolls"
+  :sweep  | :dead  => "shows one line"
+  :signal | :tired => "is snowy"
+  :signal | :dead  => "is all static"
+}
+
+// Such as "Working, but flickers and is snowy".
+pub fn condition(screen: Screen) -> Text {
+  if screen.is_flawless() { return "Flawless" }
+
+  // What shows is the signal that gets through, whichever set spoiled it.
+  signal: Grade = if screen.snow >= lost_at {
+    :dead
+  } else if screen.snow > 0 {
+    :tired
+  } else {
+    :good
+  }
+
+  seen = screens.Grades { ..screen.grades, signal }
+  symptoms = Kind.all.map(kind => symptom(kind, seen.of(kind))).filter(text => not text.is_empty())
+  "{if screen.is_working() { "Working, but" } else { "Out:" }} {listed(symptoms)}"
+}
+
+pub fn listed(items: [Str]) -> Text {
+  if items.size <= 1 { return items.join("") }
+  "{items[..items.size - 1].join(", ")} and {items[items.size - 1]}"
+}
