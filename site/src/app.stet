@@ -1,8 +1,23 @@
 // The Television Tower: a roadside wall of salvaged televisions that share one picture.
+import ./box_office { BoxOffice }
+import ./play
 import ./stage { Stage }
+import ./words
 
 view Page() {
   <main class="dark yard">
-    <Stage/>
+    <div class="roadside">
+      <TopBar/>
+      <Stage/>
+      <BoxOffice/>
+    </div>
   </main>
+}
+
+view TopBar() {
+  <header class="top-bar">
+    <h1>"The Television Tower"</h1>
+    <p id="night">"Night {play.game.night}"</p>
+    <p id="cash"><span class="sr-only">"Cash: "</span><b>{words.dollars(play.game.cash)}</b></p>
+  </header>
 }

@@ -9,3 +9,4 @@ live save = storage.slot("tower", @first_game)
 
 pub live game = @save.value
 pub live screens = @game.screens()
+pub live tonight = @game.takings()

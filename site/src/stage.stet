@@ -6,7 +6,7 @@ import ./paint/scene { Scene }
 import ./paint/shapes
 import ./play
 
-live shown = Scene { game: play.game, screens: play.screens }
+live shown = Scene { game: play.game, screens: play.screens, takings: play.tonight }
 
 fn animate(canvas: HTMLCanvasElement) {
   pen = canvas.get_context("2d") else return

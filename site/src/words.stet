@@ -3,6 +3,8 @@ import ./rules/parts { Grade, Kind }
 import ./rules/screens { Screen, lost_at }
 import ./rules/stock { Stock }
 
+pub fn dollars(amount: Int) -> Text { "${amount.with_commas()}" }
+
 pub fn set_name(stock: Stock, set: Int) -> Text { "{stock.cabinets[set].model.title} #{set + 1}" }
 
 pub table symptom(kind: Kind, grade: Grade) -> Str {

@@ -2,26 +2,46 @@
 import browser
 import ../rules/game { Game }
 import ../rules/screens { Screen }
+import ../rules/takings { Takings }
 import ./desert
 import ./frame
 import ./layout { Area }
 import ./picture { Picture }
+import ./props
 import ./sets
 import ./shapes { Pen }
 
-// `screens` follows from the game, and is kept here so that it isn't worked out for every frame.
-pub data Scene { game: Game, screens: List<Screen> }
+// The rest follows from the game, and is kept here so that it isn't worked out for every frame.
+pub data Scene { game: Game, screens: List<Screen>, takings: Takings }
 
 pub fn paint(pen: Pen, edit picture: Picture, scene: Scene, seconds: F64) {
-  built = scene.game.wall.frame
-  seen = aim(pen, layout.shot(built))
+  seen = aim(pen, layout.shot(scene.game.wall.frame))
   desert.paint(pen, seen, seconds, 0)
+  paint_yard(pen, scene, seconds)
+  paint_wall(pen, edit picture, scene, F64(pen.canvas.width) / seen.width, seconds)
+}
+
+fn paint_yard(pen: Pen, scene: Scene, seconds: F64) {
+  area = layout.wall_area(scene.game.wall.frame)
+  reach = 90 + 85 * F64(scene.takings.admission()).sqrt()
+  shapes.glow(pen, 0, -reach * 0.4, reach * 1.1, "110 200 255", 0.3)
+  props.sign(pen, area, scene.takings.admission())
+  props.tip_jar(pen, area, scene.takings.tips)
+  props.tape_deck(pen, area, seconds)
+  props.scrap_bin(pen, area, scene.game.stock.places.count(place => place == :scrap_bin))
+}
+
+fn paint_wall(pen: Pen, edit picture: Picture, scene: Scene, sharpness: F64, seconds: F64) {
+  built = scene.game.wall.frame
   frame.paint(pen, built, seconds)
 
   // The picture covers just the sets that are there, so it grows with the wall.
   covered = layout.area_around(built, scene.screens.map(screen => screen.cell))
-  picture.play(covered, F64(pen.canvas.width) / seen.width, seconds)
+  picture.play(covered, sharpness, seconds)
   sets.paint(pen, scene.game, scene.screens, picture, seconds)
+  if scene.takings.admission() > 0 {
+    props.marquee(pen, layout.stretch_area(built, scene.takings.stretch), seconds)
+  }
 }
 
 // Fits the shot to the canvas, and returns all that can then be seen.
