@@ -2,7 +2,7 @@
 
 @palette { color: #ffb347 }
 
-:root, .dark {
+.yard {
   --background: #151021;
   --card: #221a33;
   --popover: #261d39;
@@ -18,9 +18,14 @@
   --dead: #ff7580;
   --chosen: #7fe9e0;
   --font-heading: "Trebuchet MS", "DejaVu Sans", sans-serif;
+
+  display: grid;
+  height: 100dvh;
+  min-height: 32rem;
+  background: var(--background);
+  color: var(--foreground);
 }
 
-.yard { display: grid; height: 100dvh; min-height: 32rem }
 .roadside { display: grid; grid-template: auto minmax(0, 1fr) auto / minmax(0, 1fr) }
 
 .top-bar { display: flex; flex-wrap: wrap; align-items: center; gap: 0.25rem 1rem; padding: 0.5rem 1rem }

@@ -15,5 +15,8 @@ pub view BoxOffice() {
       <div><dt>"Tips"</dt><dd>{dollars(play.tonight.tips)}</dd></div>
       <div class="total"><dt>"Tonight"</dt><dd>{dollars(play.tonight.total())}</dd></div>
     </dl>
+    <button class="primary" disabled={play.is_showing} on.click={play.open_for_the_night()}>
+      "Open for the night"
+    </button>
   </section>
 }

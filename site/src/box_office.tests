@@ -1,6 +1,6 @@
-import test_tabs { css }
+import test_tabs { css, wait }
 import ./rules/fixtures { game_with, tv }
-import ./visits { cell, color_under, open_game }
+import ./visits { cash, cell, color_under, open_game }
 
 with test_tabs
 
@@ -16,4 +16,26 @@ test "the forecast and the marquee both show the largest rectangle" {
 test "an empty wall earns only the tips" {
   tab = open_game(game_with([]))
   expect tab.texts(css(".box-office dd")) == ["0 × 0", "$0 × 4 cars", "$3", "$3"]
+}
+
+test "a show pays what was forecast, and the morning tells what wore out" {
+  tab = open_game(game_with([tv(power: 58, sweep: 59), tv(tube: 98)], cash: 5))
+  expect tab.texts(css(".total dd")) == ["$12"]
+  tab.click("Open for the night")
+  wait(3s)
+  expect cash(tab) == "$5" and tab.is_visible("Night 1")
+  wait(3s)
+  expect cash(tab) == "$17" and tab.is_visible("Night 2")
+  expect tab.is_visible("Night 1 took $12. 2 parts grew tired and 1 part died.")
+  expect tab.texts(css(".total dd")) == ["$7"]
+}
+
+test "a show pays once, whether it's opened twice, skipped or reloaded" {
+  tab = open_game(game_with([tv()]))
+  tab.double_click("Open for the night")
+  tab.click("Skip to morning")
+  expect cash(tab) == "$8"
+  tab.click("Open for the night")
+  tab.reload()
+  expect cash(tab) == "$16" and tab.is_visible("Night 3")
 }

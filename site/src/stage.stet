@@ -5,6 +5,7 @@ import ./paint/picture { Picture }
 import ./paint/scene { Scene }
 import ./paint/shapes
 import ./play
+import ./words
 
 live shown = Scene { game: play.game, screens: play.screens, takings: play.tonight }
 
@@ -16,7 +17,13 @@ fn animate(canvas: HTMLCanvasElement) {
     is_still = Window.matches_media("(prefers-reduced-motion: reduce)")
     density = min(window.device_pixel_ratio, 2.0)
     shapes.resize(canvas, F64(canvas.client_width) * density, F64(canvas.client_height) * density)
-    scene.paint(pen, edit picture, @shown, if is_still { 1.0 } else { now / 1000.0 })
+    scene.paint(
+      pen,
+      edit picture,
+      @shown,
+      if is_still { 1.0 } else { now / 1000.0 },
+      play.show_progress(),
+    )
   }
 }
 
@@ -29,5 +36,13 @@ pub view Stage() {
       on.mount={await animate(element)}
     ></canvas>
     <Cells/>
+    <div class="notices">
+      <p id="report" role="status">
+        if not play.is_showing and play.last_night is some(report) { {words.morning_news(report)} }
+      </p>
+      if play.is_showing {
+        <button class="small" on.click={play.end_show()}>"Skip to morning"</button>
+      }
+    </div>
   </div>
 }

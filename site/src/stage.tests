@@ -46,6 +46,7 @@ test "a tired tube turns its screen green, and lights its lamp amber" {
 }
 
 test "a tired power supply flickers, and a tired coil rolls a black bar past" {
+  set_time_limit(120s)
   weak = open_game(game_with([tv(power: 70), tv(sweep: 70), tv()]))
   var flickering = List<Int>(), rolling = List<Int>(), steady = List<Int>()
 

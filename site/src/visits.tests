@@ -23,3 +23,5 @@ pub fn color_under(tab: BrowserTab, target: Str, across: F64, down: F64) -> Test
     box.y - canvas.y + down * box.height,
   )
 }
+
+pub fn cash(tab: BrowserTab) -> Text { tab.texts(css("#cash b")).join("") }

@@ -1,5 +1,6 @@
 // How the page describes sets, parts and money.
 import ./rules/parts { Grade, Kind }
+import ./rules/report { Report }
 import ./rules/screens { Screen, lost_at }
 import ./rules/stock { Stock }
 
@@ -37,7 +38,21 @@ pub fn condition(screen: Screen) -> Text {
   "{if screen.is_working() { "Working, but" } else { "Out:" }} {listed(symptoms)}"
 }
 
-pub fn listed(items: [Str]) -> Text {
+pub fn morning_news(report: Report) -> Text {
+  var losses = List<Text>()
+  if report.newly_tired > 0 {
+    losses.push("{report.newly_tired.with_noun("part", "parts")} grew tired")
+  }
+
+  if report.newly_dead > 0 {
+    losses.push("{report.newly_dead.with_noun("part", "parts")} died")
+  }
+
+  wear = if losses.is_empty() { "Nothing wore out" } else { losses.join(" and ") }
+  "Night {report.night} took {dollars(report.earned)}. {wear}."
+}
+
+fn listed(items: [Str]) -> Text {
   if items.size <= 1 { return items.join("") }
   "{items[..items.size - 1].join(", ")} and {items[items.size - 1]}"
 }

@@ -10,15 +10,29 @@ import ./picture { Picture }
 import ./props
 import ./sets
 import ./shapes { Pen }
+import ./visitors
 
 // The rest follows from the game, and is kept here so that it isn't worked out for every frame.
 pub data Scene { game: Game, screens: List<Screen>, takings: Takings }
 
-pub fn paint(pen: Pen, edit picture: Picture, scene: Scene, seconds: F64) {
+// `show` is how much of the show has played, if one is on.
+pub fn paint(pen: Pen, edit picture: Picture, scene: Scene, seconds: F64, show: F64?) {
   seen = aim(pen, layout.shot(scene.game.wall.frame))
-  desert.paint(pen, seen, seconds, 0)
+  darkness = show.map(progress => min(8 * min(progress, 1 - progress), 1.0)) else 0.0
+  desert.paint(pen, seen, seconds, darkness)
   paint_yard(pen, scene, seconds)
   paint_wall(pen, edit picture, scene, F64(pen.canvas.width) / seen.width, seconds)
+  if show is some(progress) {
+    paint_show(pen, scene, progress)
+  } else {
+    visitors.passing_car(pen, seen, seconds)
+  }
+}
+
+fn paint_show(pen: Pen, scene: Scene, progress: F64) {
+  area = layout.wall_area(scene.game.wall.frame)
+  visitors.audience(pen, area, scene.takings.cars, scene.takings.admission(), progress)
+  visitors.tossed_coins(pen, area, scene.takings.tips, progress)
 }
 
 fn paint_yard(pen: Pen, scene: Scene, seconds: F64) {

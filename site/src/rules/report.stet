@@ -1,0 +1,24 @@
+// What the player is told on the morning after a show.
+import ./game { Game }
+import ./parts { Grade }
+
+pub data Report { night: Int, earned: Int, newly_tired: Int, newly_dead: Int }
+
+// `after` is `before`, one show later.
+pub fn Report.new(before: Game, after: Game) -> Report {
+  Report {
+    night: before.night,
+    earned: after.cash - before.cash,
+    newly_tired: newly(:tired, before, after),
+    newly_dead: newly(:dead, before, after),
+  }
+}
+
+fn newly(grade: Grade, before: Game, after: Game) -> Int {
+  var count = 0
+  for id, part in before.stock.parts {
+    if part.grade() != grade and after.stock.parts[id].grade() == grade { count += 1 }
+  }
+
+  count
+}
