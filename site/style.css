@@ -20,6 +20,7 @@
   --font-heading: "Trebuchet MS", "DejaVu Sans", sans-serif;
 
   display: grid;
+  grid-template: minmax(0, 1fr) / minmax(0, 1fr) 27rem;
   height: 100dvh;
   min-height: 32rem;
   background: var(--background);
@@ -43,3 +44,31 @@
 
 #night { color: var(--muted-foreground) }
 #cash b { color: var(--gold); font-size: 1.4rem }
+
+.workshop { display: flex; flex-direction: column; min-height: 0; border-left: 1px solid var(--border); transition: opacity 0.5s }
+.workshop[inert] { opacity: 0.35 }
+.workshop :is(p, ul, h2, h3) { margin: 0 }
+.pane { display: flex; flex: 1; flex-direction: column; gap: 0.6rem; margin: 0; padding: 0.75rem; overflow-y: auto }
+.pane > * { flex: none }
+.note { color: var(--muted-foreground); font-size: 0.85rem; line-height: 1.35 }
+
+.tray { display: grid; grid-template-columns: minmax(0, 1fr); gap: 0.5rem; padding: 0.7rem; border-radius: 10px; background: var(--card) }
+.tray ul { display: grid; gap: 0.3rem; padding: 0; list-style: none }
+.tray li { margin: 0 }
+.tray h2 { display: flex; flex-wrap: wrap; align-items: baseline; gap: 0 0.5rem; font-size: 1rem }
+.tray h2 small { color: var(--muted-foreground); font: 0.78rem var(--font-sans) }
+
+.set-row { display: flex; align-items: center; gap: 0.25rem; font-size: 0.88rem }
+.set-row .name { flex: 1; margin-left: 0.25rem; text-align: left }
+
+.is-good { color: var(--good) }
+.is-tired { color: var(--tired) }
+.is-dead, .is-missing { color: var(--dead) }
+.is-untested { color: var(--muted-foreground) }
+
+/* On a narrow screen the workshop goes under the wall, and the whole page scrolls. */
+@media (width < 56rem) {
+  .yard { grid-template: auto 1fr / minmax(0, 1fr); height: auto; min-height: 100dvh }
+  .roadside { grid-template-rows: auto min(110vw, 34rem) auto }
+  .workshop { border-left: 0 }
+}

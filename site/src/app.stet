@@ -1,8 +1,10 @@
 // The Television Tower: a roadside wall of salvaged televisions that share one picture.
+import widgets/tooltips
 import ./box_office { BoxOffice }
 import ./play
 import ./stage { Stage }
 import ./words
+import ./workshop/workshop { Workshop }
 
 view Page() {
   <main class="dark yard">
@@ -11,6 +13,8 @@ view Page() {
       <Stage/>
       <BoxOffice/>
     </div>
+    <Workshop/>
+    <tooltips.Tooltips/>
   </main>
 }
 

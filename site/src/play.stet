@@ -1,5 +1,6 @@
 // The game that's being played, which is saved after every move.
 import storage
+import ./rules/auction { Bid }
 import ./rules/game { Game }
 import ./rules/report { Report }
 
@@ -23,6 +24,13 @@ pub live is_showing = @show is not none
 fn new_game() -> Game { Game(Random.below(1_000_000_000)) }
 
 fn forget_the_past() { @last_night = none }
+
+// Another tab may have moved on to other lots unheard, so this bids only on the one that was seen.
+pub fn place_bid(index: Int, bid: Bid) {
+  if @is_showing { return }
+  seen = copy @game.lots[index]
+  @save.change(it => if it.lots.get(index) == seen { it.bid(index, bid) })
+}
 
 pub fn open_for_the_night() {
   if @is_showing { return }

@@ -1,5 +1,5 @@
 // How the page describes sets, parts and money.
-import ./rules/parts { Grade, Kind }
+import ./rules/parts { Grade, Kind, Part }
 import ./rules/report { Report }
 import ./rules/screens { Screen, lost_at }
 import ./rules/stock { Stock }
@@ -7,6 +7,10 @@ import ./rules/stock { Stock }
 pub fn dollars(amount: Int) -> Text { "${amount.with_commas()}" }
 
 pub fn set_name(stock: Stock, set: Int) -> Text { "{stock.cabinets[set].model.title} #{set + 1}" }
+
+pub fn wear(part: Part) -> Text {
+  if part.grade() == :dead { "dead" } else { "{part.grade().name}, {part.wear}% worn" }
+}
 
 pub table symptom(kind: Kind, grade: Grade) -> Str {
   _       | :good  => ""

@@ -1,0 +1,33 @@
+import test_tabs { BrowserTab, css }
+import ../rules/auction { Lot }
+import ../rules/fixtures { game_with, tv }
+import ../visits { cash, open_game }
+
+with test_tabs
+
+// The motel's estimate is $22, and the barn's is $9.
+fn open_auction(purse: Int) -> BrowserTab {
+  motel = Lot { seller: :motel, sets: [tv(power: 70, tube: 100), tv(sweep: 5)], rival_percent: 90 }
+  barn = Lot { seller: :barn, sets: [tv(model: :slate, signal: 61)], rival_percent: 60 }
+  open_game(game_with([tv()], cash: purse, lots: [motel, barn]))
+}
+
+test "a tested lot shows its parts, and a barn find only once it's bought" {
+  tab = open_auction(22)
+  expect tab.texts(css("#lot-motel .socket-chip")) == ["70", "✕", "0", "0", "0", "0", "5", "0"]
+  expect tab.texts(css("#lot-barn .socket-chip")) == ["?", "?", "?", "?"]
+  tab.double_click(css("#lot-barn .bid-low"))
+  expect tab.texts(css("#lot-barn .socket-chip")) == ["0", "0", "0", "61"]
+  expect cash(tab) == "$15"
+}
+
+test "a bid needs the cash, and a lost lot stays lost after a reload" {
+  tab = open_auction(22)
+  expect tab.texts(css("#lot-motel button b")) == ["Low $17", "Fair $22", "Sure $28"]
+  expect tab.is_disabled(css("#lot-motel .bid-sure"))
+  expect not tab.is_disabled(css("#lot-motel .bid-fair"))
+  tab.click(css("#lot-motel .bid-low"))
+  tab.reload()
+  expect tab.texts(css("#lot-motel .bids")) == ["Outbid. Someone else took these home."]
+  expect cash(tab) == "$22"
+}
