@@ -48,6 +48,10 @@
 .workshop { display: flex; flex-direction: column; min-height: 0; border-left: 1px solid var(--border); transition: opacity 0.5s }
 .workshop[inert] { opacity: 0.35 }
 .workshop :is(p, ul, h2, h3) { margin: 0 }
+.workshop [role="tablist"] { flex: none; gap: 0; margin: 0 }
+.workshop [role="tab"] { flex: 1 1 auto; gap: 0.3rem; height: 3.1rem; padding-inline: 0.3rem }
+.count { padding: 0 0.4rem; border-radius: 1rem; background: var(--accent); color: var(--gold); font-size: 0.75rem }
+.tools { display: grid; grid-template-columns: 2fr 1fr; gap: 0.5rem; padding: 0.6rem 0.75rem; border-top: 1px solid var(--border) }
 .pane { display: flex; flex: 1; flex-direction: column; gap: 0.6rem; margin: 0; padding: 0.75rem; overflow-y: auto }
 .pane > * { flex: none }
 .note { color: var(--muted-foreground); font-size: 0.85rem; line-height: 1.35 }

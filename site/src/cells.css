@@ -7,3 +7,7 @@
 }
 
 .cell { position: absolute; min-height: 0; padding: 0; border-radius: 8px; background: none }
+.cell:hover { box-shadow: inset 0 0 0 2px rgb(255 255 255 / 0.55) }
+.cell.chosen { box-shadow: inset 0 0 0 3px var(--chosen), 0 0 14px var(--chosen) }
+.cell.vacant::after { content: "+"; position: absolute; inset: 0; display: grid; place-items: center; color: var(--chosen); font-size: 1.6rem }
+.shot[inert] { opacity: 0 }

@@ -1,15 +1,30 @@
 // A button over each cell of the frame, so that the wall works by keyboard and can be read aloud.
+import ./attention
 import ./paint/layout
 import ./play
 import ./rules/wall { Cell }
 import ./words
+
+fn press(cell: Cell) {
+  match (play.game.wall.set_at(cell), attention.chosen) {
+    (some(set), _) => attention.choose(set)
+    (none, some(set)) => play.work(:hang(set, cell))
+    (none, none) => attention.open(if play.game.floor().is_empty() { :auction } else { :bench })
+  }
+}
 
 pub view Cells() {
   live frame = play.game.wall.frame
   live shot = layout.shot(@frame)
 
   // This fits the shot to the stage in the same way that the canvas does.
-  <div class="shot" role="group" aria-label="The wall" style.--ratio="{@shot.width / @shot.height}">
+  <div
+    class="shot"
+    inert={play.is_showing}
+    role="group"
+    aria-label="The wall"
+    style.--ratio="{@shot.width / @shot.height}"
+  >
     for cell in @frame.cells() key cell { <CellButton cell={cell}/> }
   </div>
 }
@@ -27,6 +42,10 @@ view CellButton(cell: Cell) {
   <button
     id="cell-{cell.column}-{cell.row}"
     class="plain cell"
+    class.chosen={@screen is some(screen) and attention.chosen == screen.set}
+    class.vacant={@screen is none and attention.chosen is not none}
+    data-tip={@contents}
+    on.click={press(cell)}
     aria-label="Row {cell.row + 1}, column {cell.column + 1}: {@contents}"
     style.left="{100 * (@area.x - @shot.x) / @shot.width}%"
     style.top="{100 * (@area.y - @shot.y) / @shot.height}%"

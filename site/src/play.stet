@@ -1,7 +1,9 @@
 // The game that's being played, which is saved after every move.
 import storage
+import extra/undo
 import ./rules/auction { Bid }
-import ./rules/game { Game }
+import ./rules/chores
+import ./rules/game { Game, Job }
 import ./rules/report { Report }
 
 const show_length = 6s
@@ -11,6 +13,7 @@ const show_length = 6s
 data Show { before: Game, opened: MonotonicTime }
 
 var first_game = new_game()
+var history = undo.History<Game>.new(max_steps: 50)
 var show: Show? = none
 pub var last_night: Report? = none
 
@@ -19,27 +22,53 @@ live save = storage.slot("tower", @first_game, on.outside_change: forget_the_pas
 pub live game = if @show is some(show) { show.before } else { @save.value }
 pub live screens = @game.screens()
 pub live tonight = @game.takings()
+pub live can_undo = @history.can_undo()
 pub live is_showing = @show is not none
 
 fn new_game() -> Game { Game(Random.below(1_000_000_000)) }
 
-fn forget_the_past() { @last_night = none }
+fn forget_the_past() {
+  @last_night = none
+  @history.clear()
+}
 
-// Another tab may have moved on to other lots unheard, so this bids only on the one that was seen.
+// Saves a move, and returns whether it changed anything. If another tab has played on unheard, the
+// move was meant for a game that's gone, so it's dropped and the page catches up.
+fn make_move(change: fn(edit Game)) -> ignorable Bool {
+  if @is_showing { return false }
+  seen = copy @game
+  var next = copy seen
+  change(edit next)
+  next != seen and @save.change(it => {
+    if it != seen { return false }
+    it = copy next
+    true
+  })
+}
+
+// Work in the yard can be undone, back as far as the last time that money was at stake.
+fn tinker(change: fn(edit Game)) {
+  before = copy @game
+  if make_move(change) { @history.record(before) }
+}
+
+pub fn work(job: Job) { tinker(it => it.work(job)) }
+
+pub fn mend(sets: [Int]) { tinker(it => chores.mend(edit it, sets)) }
+
+pub fn take_back() {
+  var earlier = copy @game
+  if @history.undo(edit earlier) { make_move(it => it = copy earlier) }
+}
+
 pub fn place_bid(index: Int, bid: Bid) {
-  if @is_showing { return }
-  seen = copy @game.lots[index]
-  @save.change(it => if it.lots.get(index) == seen { it.bid(index, bid) })
+  if make_move(it => it.bid(index, bid)) { @history.clear() }
 }
 
 pub fn open_for_the_night() {
-  if @is_showing { return }
-  before = @save.change(it => {
-    was = copy it
-    it.hold_show()
-    was
-  })
-
+  before = copy @game
+  if not make_move(it => it.hold_show()) { return }
+  @history.clear()
   @last_night = Report(before, @save.value)
   @show = Show { before, opened: Clock.monotonic() }
 }

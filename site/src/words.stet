@@ -1,5 +1,5 @@
 // How the page describes sets, parts and money.
-import ./rules/parts { Grade, Kind, Part }
+import ./rules/parts { Grade, Kind, Model, Part }
 import ./rules/report { Report }
 import ./rules/screens { Screen, lost_at }
 import ./rules/stock { Stock }
@@ -10,6 +10,20 @@ pub fn set_name(stock: Stock, set: Int) -> Text { "{stock.cabinets[set].model.ti
 
 pub fn wear(part: Part) -> Text {
   if part.grade() == :dead { "dead" } else { "{part.grade().name}, {part.wear}% worn" }
+}
+
+pub fn outlook(part: Part) -> Text {
+  nights = part.nights_left().with_noun("night", "nights")
+  match part.grade() {
+    :good => "tires in {nights}"
+    :tired => "dies in {nights}"
+    :dead => "beyond repair"
+  }
+}
+
+// The sets that share this kind of part with a model.
+pub fn fit(kind: Kind, model: Model) -> Text {
+  "any {if kind == :tube { model.title } else { model.make.title }}"
 }
 
 pub table symptom(kind: Kind, grade: Grade) -> Str {
@@ -40,6 +54,17 @@ pub fn condition(screen: Screen) -> Text {
   seen = screens.Grades { ..screen.grades, signal }
   symptoms = Kind.all.map(kind => symptom(kind, seen.of(kind))).filter(text => not text.is_empty())
   "{if screen.is_working() { "Working, but" } else { "Out:" }} {listed(symptoms)}"
+}
+
+// How a set is doing, and which sets before it are to blame for any snow.
+pub fn diagnosis(stock: Stock, chain: [Screen], set: Int) -> Text {
+  position = chain.find_where(screen => screen.set == set)
+    else return "On the floor. Pick an empty cell to hang it there."
+  culprits = chain[..position].filter(screen => screen.grades.signal != :good)
+  own = "{condition(chain[position])}."
+  first = culprits.first() else return own
+  others = if culprits.size > 1 { " and {culprits.size - 1} more" } else { "" }
+  "{own} The signal is spoiled upstream, by {set_name(stock, first.set)}{others}."
 }
 
 pub fn morning_news(report: Report) -> Text {

@@ -1,9 +1,57 @@
 // The panel beside the wall.
+import icons { Icon }
+import widgets/tabs
+import ../attention { Pane }
 import ../play
+import ../rules/chores
 import ./auction_room { AuctionRoom }
+import ./bench { Bench }
+
+// How many things are waiting for the player there.
+fn waiting_in(pane: Pane) -> Int {
+  match pane {
+    :auction => play.game.lots.count(lot => lot.outcome == :open)
+    :bench => play.game.floor().size
+  }
+}
 
 pub view Workshop() {
   <aside class="workshop" aria-label="Workshop" inert={play.is_showing}>
-    <div class="pane"><AuctionRoom/></div>
+    <tabs.Tabs
+      id="panes"
+      aria-label="Workshop panes"
+      items={Pane.all}
+      selected={attention.pane}
+      on.select={attention.open(value)}
+    >
+      view label(pane) {
+        <span id="tab-{pane.name}">{pane.title}</span>
+        if waiting_in(pane) > 0 { <span class="count">"{waiting_in(pane)}"</span> }
+      }
+    </tabs.Tabs>
+    <tabs.Panel id="panes" class="pane" key={attention.pane}>
+      match attention.pane {
+        :auction => <AuctionRoom/>
+        :bench => <Bench/>
+      }
+    </tabs.Panel>
+    <Tools/>
   </aside>
+}
+
+view Tools() {
+  live can_mend = play.game.wall.sets().any(set => chores.can_mend(play.game.stock, set))
+
+  <div class="tools">
+    <button
+      disabled={not @can_mend}
+      data-tip="Fit the best spares to every set on the wall"
+      on.click={play.mend(play.game.wall.sets())}
+    >
+      <Icon name={icons.wrench}/>"Mend the wall"
+    </button>
+    <button disabled={not play.can_undo} on.click={play.take_back()}>
+      <Icon name={icons.undo_2}/>"Undo"
+    </button>
+  </div>
 }

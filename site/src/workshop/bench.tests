@@ -1,0 +1,78 @@
+import json
+import test_tabs { css, open_tab }
+import ../rules/fixtures { game_with, tv }
+import ../visits { cash, cell, open_game }
+
+with test_tabs
+
+test "a part that's stripped from one set keeps its wear in another" {
+  tab = open_game(game_with([tv(power: 100, tube: 70, sweep: 53)], floor: [
+    tv(model: :comet, power: 37),
+  ]))
+  tab.click(cell(0, 0))
+  expect tab.texts(css("#diagnosis")) == ["Out: won't turn on and has gone green."]
+  expect tab.texts(css(".life small"))
+    == ["beyond repair", "dies in 10 nights", "tires in 3 nights", "tires in 20 nights"]
+  tab.click(css("#floor-1 .strip"))
+  expect tab.is_visible("No spare. It takes one from any Orbit Pop.")
+  tab.click("Fit a power supply that's good, 37% worn")
+  expect tab.texts(css(".state"))
+    == ["good, 37% worn", "tired, 70% worn", "good, 53% worn", "good, 0% worn"]
+  expect tab.texts(css("#diagnosis")) == ["Working, but has gone green."]
+}
+
+test "pulling a signal stage spoils the next set, which names the culprit" {
+  tab = open_game(game_with([tv(), tv(), tv(), tv(signal: 70)]))
+  tab.click(cell(1, 0))
+  tab.click("Pull the signal stage")
+  tab.click(cell(2, 0))
+  expect tab.texts(css("#diagnosis"))
+    == ["Out: is all static. The signal is spoiled upstream, by Orbit Pop #2."]
+  tab.click("Mend the wall")
+  expect tab.texts(css("#diagnosis")) == ["Flawless."] and tab.is_disabled("Mend the wall")
+}
+
+test "a set can be hung, moved to an empty cell and taken down" {
+  tab = open_game(game_with([tv()], floor: [tv()]))
+  tab.click(css("#tab-bench"))
+  tab.click("Hang")
+  expect tab.is_visible("2 × 1")
+  tab.click(cell(1, 0))
+  tab.click(cell(0, 1))
+  expect tab.is_visible("1 × 2")
+  tab.click("Take down")
+  expect tab.is_visible("1 × 1") and tab.texts(css("#floor .name")) == ["Orbit Pop #2"]
+}
+
+test "a double click strips one set, and Undo brings it back" {
+  tab = open_game(game_with([tv(); 6], floor: [tv(tube: 9), tv()]))
+  tab.click(css("#tab-bench"))
+  expect tab.is_disabled(css("#floor-6 .hang"))
+  tab.double_click(css("#floor-6 .strip"))
+  expect tab.texts(css("#floor .name")) == ["Orbit Pop #8"]
+  tab.click("Undo")
+  expect tab.texts(css("#floor-6 .socket-chip")) == ["0", "9", "0", "0"]
+  expect tab.is_disabled("Undo")
+}
+
+test "Undo can't take back a show, in this tab or another" {
+  tab = open_game(game_with([tv()], floor: [tv(), tv()]))
+  tab.click(css("#tab-bench"))
+  tab.click(css("#floor-1 .strip"))
+  tab.click("Open for the night")
+  tab.click("Skip to morning")
+  expect tab.is_disabled("Undo")
+  tab.click(css("#floor-2 .strip"))
+  expect not tab.is_disabled("Undo")
+  open_tab("/").click("Open for the night")
+  expect tab.is_disabled("Undo") and cash(tab) == "$16"
+}
+
+test "a tab that missed another's move catches up, and doesn't save over it" {
+  tab = open_game(game_with([tv()], floor: [tv()]))
+  tab.click(css("#tab-bench"))
+  newer = game_with([tv()], floor: [tv(model: :slate)], cash: 99)
+  tab.store(:local, "tower", json.encode(newer), is_heard: false)
+  tab.click("Strip for parts")
+  expect cash(tab) == "$99" and tab.texts(css("#floor .name")) == ["Kuro Slate #2"]
+}
