@@ -96,9 +96,6 @@ view SetActions(set: Int) {
         if @free_cell is none { "Wall is full" } else { "Hang" }
       </button>
     }
-    // The next row slides under the pointer, so the second half of a double click is ignored.
-    <button class="small strip" on.click={if event.click_count != 2 { play.work(:strip(set)) }}>
-      "Strip for parts"
-    </button>
+    <button class="small strip" on.click={play.work(:strip(set))}>"Strip for parts"</button>
   </div>
 }

@@ -53,7 +53,7 @@ view Spares(set: Int, kind: Kind) {
       <button
         class="small is-{part.grade().name}"
         aria-label="Fit a {kind.noun} that's {words.wear(part)}"
-        on.click={if event.click_count != 2 { play.work(:fit(id, set)) }}
+        on.click={play.work(:fit(id, set))}
       >
         "{part.wear}%"
       </button>
