@@ -4,6 +4,7 @@ import ./play
 pub table Pane | title: Str {
   auction      | "Auction"
   bench        | "Bench"
+  cable        | "Cable"
 }
 
 pub var pane = Pane.auction

@@ -1,5 +1,6 @@
 // The canvas, and the controls that lie over it.
 import browser
+import ./attention
 import ./cells { Cells }
 import ./paint/picture { Picture }
 import ./paint/scene { Scene }
@@ -7,7 +8,12 @@ import ./paint/shapes
 import ./play
 import ./words
 
-live shown = Scene { game: play.game, screens: play.screens, takings: play.tonight }
+live shown = Scene {
+  game: play.game,
+  screens: play.screens,
+  takings: play.tonight,
+  shows_cable: attention.pane == :cable and not play.is_showing,
+}
 
 fn animate(canvas: HTMLCanvasElement) {
   pen = canvas.get_context("2d") else return

@@ -1,7 +1,7 @@
 // How the page describes sets, parts and money.
 import ./rules/parts { Grade, Kind, Model, Part }
 import ./rules/report { Report }
-import ./rules/screens { Screen, lost_at }
+import ./rules/screens { Screen }
 import ./rules/stock { Stock }
 
 pub fn dollars(amount: Int) -> Text { "${amount.with_commas()}" }
@@ -38,20 +38,16 @@ pub table symptom(kind: Kind, grade: Grade) -> Str {
   :signal | :dead  => "is all static"
 }
 
+pub table reception(grade: Grade) -> Str {
+  :good  => "clean"
+  :tired => "snowy"
+  :dead  => "lost"
+}
+
 // Such as "Working, but flickers and is snowy".
 pub fn condition(screen: Screen) -> Text {
   if screen.is_flawless() { return "Flawless" }
-
-  // What shows is the signal that gets through, whichever set spoiled it.
-  signal: Grade = if screen.snow >= lost_at {
-    :dead
-  } else if screen.snow > 0 {
-    :tired
-  } else {
-    :good
-  }
-
-  seen = screens.Grades { ..screen.grades, signal }
+  seen = screens.Grades { ..screen.grades, signal: screen.reception() }
   symptoms = Kind.all.map(kind => symptom(kind, seen.of(kind))).filter(text => not text.is_empty())
   "{if screen.is_working() { "Working, but" } else { "Out:" }} {listed(symptoms)}"
 }

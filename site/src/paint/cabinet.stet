@@ -21,7 +21,7 @@ table look_of(model: Model) -> Look {
   :slate  => look("#878e9c", "#2c2f3a", 3, Area(13, 7, 94, 79), 5)
 }
 
-table lamp_color(grade: Grade) -> Str {
+pub table lamp_color(grade: Grade) -> Str {
   :good  => "#5fe08b"
   :tired => "#ffc233"
   :dead  => "#ff4d5a"

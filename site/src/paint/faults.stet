@@ -1,6 +1,6 @@
 // What each weak part does to a screen's piece of the picture.
 import browser
-import ../rules/screens { Screen, lost_at }
+import ../rules/screens { Screen }
 import ./layout { Area }
 import ./picture { Picture }
 import ./shapes { Pen, at, box, glow, line, scatter, wash, wave }
@@ -19,7 +19,7 @@ pub fn paint_screen(pen: Pen, glass: Area, screen: Screen, picture: Picture, clo
     roll = if grades.sweep == :tired { (seconds * 0.35).floor_mod(1) } else { 0.0 }
     rolled_piece(pen, glass, picture, roll)
     if screen.snow > 0 {
-      picture.snow(pen, glass, if screen.snow >= lost_at { 1 } else { 0.38 }, seconds)
+      picture.snow(pen, glass, if screen.reception() == :dead { 1 } else { 0.38 }, seconds)
     }
 
     if grades.tube == :tired { turn_green(pen, glass) }

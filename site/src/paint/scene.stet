@@ -3,6 +3,7 @@ import browser
 import ../rules/game { Game }
 import ../rules/screens { Screen }
 import ../rules/takings { Takings }
+import ./cable
 import ./desert
 import ./frame
 import ./layout { Area }
@@ -12,8 +13,9 @@ import ./sets
 import ./shapes { Pen }
 import ./visitors
 
-// The rest follows from the game, and is kept here so that it isn't worked out for every frame.
-pub data Scene { game: Game, screens: List<Screen>, takings: Takings }
+// The screens and takings follow from the game. They're here so that they aren't worked out for
+// every frame.
+pub data Scene { game: Game, screens: List<Screen>, takings: Takings, shows_cable: Bool }
 
 // `show` is how much of the show has played, if one is on.
 pub fn paint(pen: Pen, edit picture: Picture, scene: Scene, seconds: F64, show: F64?) {
@@ -56,6 +58,8 @@ fn paint_wall(pen: Pen, edit picture: Picture, scene: Scene, sharpness: F64, sec
   if scene.takings.admission() > 0 {
     props.marquee(pen, layout.stretch_area(built, scene.takings.stretch), seconds)
   }
+
+  if scene.shows_cable { cable.paint(pen, built, scene.screens, seconds) }
 }
 
 // Fits the shot to the canvas, and returns all that can then be seen.

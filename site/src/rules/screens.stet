@@ -4,7 +4,7 @@ import ./stock { Stock }
 import ./wall { Cell, Mount, Wall }
 
 // A picture can be watched through one layer of snow, and is lost under two.
-pub const lost_at = 2
+const lost_at = 2
 
 pub data Grades { power: Grade, tube: Grade, sweep: Grade, signal: Grade }
 
@@ -43,6 +43,11 @@ pub fn Screen.is_working(self) -> Bool {
 
 pub fn Screen.is_flawless(self) -> Bool {
   @grades.power == :good and @grades.tube == :good and @grades.sweep == :good and @snow == 0
+}
+
+// The signal that gets through to the screen, whichever set spoiled it.
+pub fn Screen.reception(self) -> Grade {
+  if @snow >= lost_at { :dead } else if @snow > 0 { :tired } else { :good }
 }
 
 // The snow on each screen of a chain that has these signal stages.

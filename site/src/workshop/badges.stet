@@ -1,5 +1,6 @@
 // Small pictures of sets and parts, which all the workshop's panes use.
 import icons { Icon }
+import ../play
 import ../rules/parts { Kind, Model, Part }
 import ../words
 
@@ -35,6 +36,13 @@ pub view Chip(kind: Kind, part: Part?, blank: Blank) {
 }
 
 pub type Blank = missing | untested
+
+// A socket of a set that the player owns.
+pub view SetChip(set: Int, kind: Kind) {
+  live stock = play.game.stock
+
+  <Chip kind={kind} part={@stock.fitted(set, kind).map(id => @stock.parts[id])} blank={:missing}/>
+}
 
 pub view Legend() {
   <p class="legend">

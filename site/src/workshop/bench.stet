@@ -5,7 +5,7 @@ import ../play
 import ../rules/chores
 import ../rules/parts { Kind }
 import ../words
-import ./badges { Chip, Legend, Thumbnail }
+import ./badges { Legend, SetChip, Thumbnail }
 import ./socket { Socket }
 
 live free_cell = chores.best_free_cell(play.game)
@@ -42,13 +42,7 @@ view FloorRow(set: Int) {
     >
       <Thumbnail model={@stock.cabinets[set].model}/>
       <span class="name">{words.set_name(@stock, set)}</span>
-      for kind in Kind.all {
-        <Chip
-          kind={kind}
-          part={@stock.fitted(set, kind).map(id => @stock.parts[id])}
-          blank={:missing}
-        />
-      }
+      for kind in Kind.all { <SetChip set={set} kind={kind}/> }
     </button>
     <SetActions set={set}/>
   </li>

@@ -6,12 +6,14 @@ import ../play
 import ../rules/chores
 import ./auction_room { AuctionRoom }
 import ./bench { Bench }
+import ./chain { Chain }
 
 // How many things are waiting for the player there.
 fn waiting_in(pane: Pane) -> Int {
   match pane {
     :auction => play.game.lots.count(lot => lot.outcome == :open)
     :bench => play.game.floor().size
+    :cable => play.screens.count(screen => screen.grades.signal != :good)
   }
 }
 
@@ -33,6 +35,7 @@ pub view Workshop() {
       match attention.pane {
         :auction => <AuctionRoom/>
         :bench => <Bench/>
+        :cable => <Chain/>
       }
     </tabs.Panel>
     <Tools/>

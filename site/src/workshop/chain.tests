@@ -1,0 +1,37 @@
+import test_tabs { css, wait }
+import ../rules/fixtures { game_with, tv }
+import ../visits { cell, color_under, open_game }
+
+with test_tabs
+
+test "sending a dead stage to the end of the cable brings the other screens back" {
+  tab = open_game(game_with([tv(), tv(signal: 70), tv(), tv(signal: 100), tv(), tv()]))
+  tab.click(css("#tab-cable"))
+  expect tab.texts(css(".reception")) == ["clean", "snowy", "snowy", "lost", "lost", "lost"]
+  expect tab.texts(css(".socket-chip")) == ["0", "70", "0", "✕", "0", "0"]
+  expect tab.is_visible("3 × 1")
+  tab.click("Send Orbit Pop #4 to the end")
+  expect tab.texts(css(".reception")) == ["clean", "snowy", "snowy", "snowy", "snowy", "lost"]
+  expect tab.is_visible("2 × 2")
+
+  // The plugs on the wall are green, amber and red.
+  wait(300ms)
+  plugs = [cell(0, 0), cell(2, 1), cell(0, 1)].map(target => color_under(tab, target, 0.5, 0.39).g)
+  expect plugs == [224, 194, 77]
+}
+
+test "a row can be dragged along the cable" {
+  tab = open_game(game_with([tv(signal: 70), tv(), tv()]))
+  tab.click(css("#tab-cable"))
+  tab.point_at(css("#link-0"), 80, 10)
+  tab.pointer_down()
+  for y in [30.0, 130] {
+    tab.point_at(css("#link-0"), 80, y)
+    wait(300ms)
+  }
+
+  tab.pointer_up()
+  wait(500ms)
+  expect tab.texts(css(".link-row .name")) == ["Orbit Pop #2", "Orbit Pop #3", "Orbit Pop #1"]
+  expect tab.texts(css(".reception")) == ["clean", "clean", "snowy"]
+}
