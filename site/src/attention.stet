@@ -5,6 +5,7 @@ pub table Pane | title: Str {
   auction      | "Auction"
   bench        | "Bench"
   cable        | "Cable"
+  drawers      | "Drawers"
 }
 
 pub var pane = Pane.auction

@@ -22,8 +22,8 @@ pub fn outlook(part: Part) -> Text {
 }
 
 // The sets that share this kind of part with a model.
-pub fn fit(kind: Kind, model: Model) -> Text {
-  "any {if kind == :tube { model.title } else { model.make.title }}"
+pub fn fit(kind: Kind, model: Model) -> Str {
+  if kind == :tube { model.title } else { model.make.title }
 }
 
 pub table symptom(kind: Kind, grade: Grade) -> Str {

@@ -44,7 +44,9 @@ view Spares(set: Int, kind: Kind) {
 
   <div class="spares">
     if @spares.is_empty() {
-      <small>"No spare. It takes one from {words.fit(kind, @stock.cabinets[set].model)}."</small>
+      <small>
+        "No spare. It takes one from any {words.fit(kind, @stock.cabinets[set].model)}."
+      </small>
     } else {
       <small>"Fit a spare:"</small>
     }

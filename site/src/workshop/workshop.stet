@@ -7,6 +7,7 @@ import ../rules/chores
 import ./auction_room { AuctionRoom }
 import ./bench { Bench }
 import ./chain { Chain }
+import ./drawers { Drawers }
 
 // How many things are waiting for the player there.
 fn waiting_in(pane: Pane) -> Int {
@@ -14,6 +15,7 @@ fn waiting_in(pane: Pane) -> Int {
     :auction => play.game.lots.count(lot => lot.outcome == :open)
     :bench => play.game.floor().size
     :cable => play.screens.count(screen => screen.grades.signal != :good)
+    :drawers => play.game.stock.ids_in(:drawer).size
   }
 }
 
@@ -36,6 +38,7 @@ pub view Workshop() {
         :auction => <AuctionRoom/>
         :bench => <Bench/>
         :cable => <Chain/>
+        :drawers => <Drawers/>
       }
     </tabs.Panel>
     <Tools/>
