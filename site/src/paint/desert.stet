@@ -21,7 +21,7 @@ pub fn paint(pen: Pen, seen: Area, seconds: F64, darkness: F64) {
     oval(pen, x, y, 2 + scatter(i, 7) * 6, 1.5, "rgb(16 9 26 / 0.35)")
   }
 
-  for x in [-880.0, -640, -490, -295, 335, 520, 760] { cactus(pen, x) }
+  for x in [-880.0, -640, -455, 450, 560, 760] { cactus(pen, x) }
   highway(pen, seen)
   box(pen, seen, "rgb(5 5 22 / {0.3 * darkness})")
 }

@@ -9,10 +9,12 @@ import ./badges { Chip }
 data Row is Fields { id: Int, kind: Text, fits: Text, wear: Int }
 
 fn rows_in(place: Place) -> List<Row> {
-  play.game.stock.ids_in(place).map(id => {
-    part = play.game.stock.parts[id]
-    Row { id, kind: part.kind.title, fits: words.fit(part.kind, part.model), wear: part.wear }
-  })
+  play.game.stock.ids_in(place)
+    .map(id => {
+      part = play.game.stock.parts[id]
+      Row { id, kind: part.kind.title, fits: words.fit(part.kind, part.model), wear: part.wear }
+    })
+    .sorted_by(row => (row.kind[..], row.wear))
 }
 
 pub view Drawers() {
@@ -40,18 +42,13 @@ pub view Drawers() {
 
 view Parts(rows: List<Row>, label: Str, empty: Str) {
   live columns = [
-    column("kind", "Part"),
-    column("fits", "Fits any"),
-    column("wear", "Worn"),
-    data_table.actions_column("Move", width: 64),
+    column("kind", "Part", width: 104),
+    column("fits", "Fits any", width: 116),
+    column("wear", "Worn", width: 64),
+    data_table.actions_column("Move", width: 56),
   ]
-  live table = data_table.table(
-    rows,
-    row => "{row.id}",
-    @columns,
-    default_sort: "fits,kind,wear",
-    is_paged: false,
-  )
+  live table =
+    data_table.table(rows, row => "{row.id}", @columns, default_sort: "fits", is_paged: false)
 
   <data_table.Table class="parts" table={@table} label={label} empty={empty} cards={false}>
     view cell(row, field) {

@@ -13,6 +13,7 @@ test "every part is accounted for, and keeps its wear in and out of the bin" {
   expect tab.is_visible("Of your 8 parts, the sets hold 4, the drawers 3 and the scrap bin 1.")
   expect tab.texts(css("#spares td")).join("|")
     == "Signal stage|Kuro|3|Bin|Sweep coil|Kuro|66|Bin|Picture tube|Kuro Slate|12|Bin"
+  expect not tab.overflows_horizontally(css(".parts"))
 
   tab.click(css("#move-6"))
   expect tab.is_visible("Of your 8 parts, the sets hold 4, the drawers 2 and the scrap bin 2.")
