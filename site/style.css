@@ -30,6 +30,7 @@
 .roadside { display: grid; grid-template: auto minmax(0, 1fr) auto / minmax(0, 1fr) }
 
 .top-bar { display: flex; flex-wrap: wrap; align-items: center; gap: 0.25rem 1rem; padding: 0.5rem 1rem }
+.top-bar select { width: auto; height: 2rem; min-height: 0; padding-block: 0 }
 .top-bar p { margin: 0; white-space: nowrap }
 
 .top-bar h1 {

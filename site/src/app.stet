@@ -1,6 +1,8 @@
 // The Television Tower: a roadside wall of salvaged televisions that share one picture.
 import widgets/tooltips
+import ./attention
 import ./box_office { BoxOffice }
+import ./paint/tapes/tapes
 import ./play
 import ./stage { Stage }
 import ./words
@@ -21,7 +23,18 @@ view Page() {
 view TopBar() {
   <header class="top-bar">
     <h1>"The Television Tower"</h1>
+    <TapePicker/>
     <p id="night">"Night {play.game.night}"</p>
     <p id="cash"><span class="sr-only">"Cash: "</span><b>{words.dollars(play.game.cash)}</b></p>
   </header>
+}
+
+view TapePicker() {
+  live owned = tapes.owned(play.game.wall.frame)
+
+  if @owned.size > 1 {
+    <select aria-label="Tape" value={attention.tape} on.change={attention.play_tape(value)}>
+      for tape in @owned { <option value={tape.name}>{tape.title}</option> }
+    </select>
+  }
 }

@@ -1,4 +1,5 @@
-// What the player is looking at: a pane of the workshop, and perhaps one set.
+// What the player is looking at: a tape, a pane of the workshop, and perhaps one set.
+import ./paint/tapes/tapes { Tape }
 import ./play
 
 pub table Pane | title: Str {
@@ -30,3 +31,13 @@ pub fn choose(set: Int) {
 }
 
 pub fn let_go() { @picked = none }
+
+pub var tape = Tape.aquarium
+
+pub fn play_tape(next: Tape) { @tape = next }
+
+task play_the_newest_tape {
+  restart on play.game.wall.frame
+
+  play_tape(tapes.newest(play.game.wall.frame))
+}

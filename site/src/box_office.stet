@@ -1,5 +1,6 @@
-// The bar under the wall, which says what tonight will earn.
+// The bar under the wall, which says what tonight will earn, and starts the show.
 import ./play
+import ./rules/wall { Frame, next_frame }
 import ./words { dollars }
 
 pub view BoxOffice() {
@@ -15,8 +16,19 @@ pub view BoxOffice() {
       <div><dt>"Tips"</dt><dd>{dollars(play.tonight.tips)}</dd></div>
       <div class="total"><dt>"Tonight"</dt><dd>{dollars(play.tonight.total())}</dd></div>
     </dl>
+    if next_frame(play.game.wall.frame) is some(next) { <BuildButton frame={next} key={next}/> }
     <button class="primary" disabled={play.is_showing} on.click={play.open_for_the_night()}>
       "Open for the night"
     </button>
   </section>
+}
+
+view BuildButton(frame: Frame) {
+  <button
+    disabled={play.is_showing or not play.game.can_build()}
+    data-tip="{frame.title}: draws {frame.cars} cars a night, and comes with a new tape"
+    on.click={play.build()}
+  >
+    "Build {frame.columns} × {frame.rows} for {dollars(frame.price)}"
+  </button>
 }

@@ -39,3 +39,25 @@ test "a show pays once, whether it's opened twice, skipped or reloaded" {
   tab.reload()
   expect cash(tab) == "$16" and tab.is_visible("Night 3")
 }
+
+test "a larger frame costs what it says, and brings more cells, more cars and a new tape" {
+  tab = open_game(game_with([tv()], cash: 189))
+  expect tab.count(css(".cell")) == 6 and not tab.is_visible("Tape")
+  tab.click("Build 4 × 3 for $50")
+  expect cash(tab) == "$139" and tab.is_disabled("Build 4 × 5 for $140")
+  expect tab.count(css(".cell")) == 12 and tab.is_visible("$1 × 5 cars")
+  expect tab.value("Tape") == "drive"
+
+  // The drive's sky is pink where the goldfish's water is blue.
+  wait(300ms)
+  expect color_under(tab, cell(0, 0), 0.14, 0.25).g < 110
+  tab.type("Tape", "Goldfish")
+  wait(300ms)
+  expect color_under(tab, cell(0, 0), 0.14, 0.25).g > 150
+}
+
+test "a double click builds one frame" {
+  tab = open_game(game_with([tv()], cash: 500))
+  tab.double_click("Build 4 × 3 for $50")
+  expect cash(tab) == "$450"
+}

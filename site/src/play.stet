@@ -65,6 +65,10 @@ pub fn place_bid(index: Int, bid: Bid) {
   if make_move(it => it.bid(index, bid)) { @history.clear() }
 }
 
+pub fn build() {
+  if make_move(it => it.build()) { @history.clear() }
+}
+
 pub fn open_for_the_night() {
   before = copy @game
   if not make_move(it => it.hold_show()) { return }

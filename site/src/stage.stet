@@ -12,6 +12,7 @@ live shown = Scene {
   game: play.game,
   screens: play.screens,
   takings: play.tonight,
+  tape: attention.tape,
   shows_cable: attention.pane == :cable and not play.is_showing,
 }
 

@@ -3,7 +3,7 @@
 import browser
 import ./layout { Area }
 import ./shapes { Pen, scatter }
-import ./tapes/aquarium
+import ./tapes/tapes { Tape }
 
 const noise_size = 128
 
@@ -26,14 +26,14 @@ fn paint_noise() -> HTMLCanvasElement? {
 }
 
 // A tape is drawn about the origin, in units that make the picture's shorter side 100 long.
-pub fn Picture.play(edit self, area: Area, sharpness: F64, seconds: F64) {
+pub fn Picture.play(edit self, tape: Tape, area: Area, sharpness: F64, seconds: F64) {
   @area = area
   shapes.resize(@pen.canvas, area.width * sharpness, area.height * sharpness)
   (width, height) = (F64(@pen.canvas.width), F64(@pen.canvas.height))
   unit = min(width, height) / 100
   @pen.set_transform(unit, 0, 0, unit, width / 2, height / 2)
   whole = Area(-width / unit / 2, -height / unit / 2, width / unit, height / unit)
-  aquarium.paint(@pen, whole, seconds)
+  tape.paint(@pen, whole, seconds)
 }
 
 pub fn Picture.copy_piece(self, pen: Pen, piece: Area) {

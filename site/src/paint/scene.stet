@@ -11,11 +11,12 @@ import ./picture { Picture }
 import ./props
 import ./sets
 import ./shapes { Pen }
+import ./tapes/tapes { Tape }
 import ./visitors
 
 // The screens and takings follow from the game. They're here so that they aren't worked out for
 // every frame.
-pub data Scene { game: Game, screens: List<Screen>, takings: Takings, shows_cable: Bool }
+pub data Scene { game: Game, screens: List<Screen>, takings: Takings, tape: Tape, shows_cable: Bool }
 
 // `show` is how much of the show has played, if one is on.
 pub fn paint(pen: Pen, edit picture: Picture, scene: Scene, seconds: F64, show: F64?) {
@@ -53,7 +54,7 @@ fn paint_wall(pen: Pen, edit picture: Picture, scene: Scene, sharpness: F64, sec
 
   // The picture covers just the sets that are there, so it grows with the wall.
   covered = layout.area_around(built, scene.screens.map(screen => screen.cell))
-  picture.play(covered, sharpness, seconds)
+  picture.play(scene.tape, covered, sharpness, seconds)
   sets.paint(pen, scene.game, scene.screens, picture, seconds)
   if scene.takings.admission() > 0 {
     props.marquee(pen, layout.stretch_area(built, scene.takings.stretch), seconds)
