@@ -2,6 +2,7 @@
 import widgets/tooltips
 import ./attention
 import ./box_office { BoxOffice }
+import ./carrying
 import ./paint/tapes/tapes
 import ./play
 import ./stage { Stage }
@@ -9,14 +10,23 @@ import ./words
 import ./workshop/workshop { Workshop }
 
 view Page() {
-  <main class="dark yard">
+  // A finger that's carrying a set mustn't scroll the page as well.
+  <main
+    class="dark yard"
+    on.keydown.escape={
+      if carrying.carried is none { attention.let_go() } else { carrying.let_go() }
+    }
+    on.touchmove={if carrying.carried is not none { event.prevent_default() }}
+  >
     <div class="roadside">
       <TopBar/>
       <Stage/>
       <BoxOffice/>
     </div>
     <Workshop/>
-    <tooltips.Tooltips/>
+    <carrying.CarriedSet/>
+    // A tooltip would take the Escape that's meant to end a drag.
+    if carrying.carried is none { <tooltips.Tooltips/> }
   </main>
 }
 

@@ -1,5 +1,6 @@
 // A button over each cell of the frame, so that the wall works by keyboard and can be read aloud.
 import ./attention
+import ./carrying
 import ./paint/layout
 import ./play
 import ./rules/wall { Cell }
@@ -44,7 +45,10 @@ view CellButton(cell: Cell) {
     class="plain cell"
     class.chosen={@screen is some(screen) and attention.chosen == screen.set}
     class.vacant={@screen is none and attention.chosen is not none}
+    class.lifted={@screen is some(screen) and carrying.carried == screen.set}
+    class.target={carrying.target == cell}
     data-tip={@contents}
+    on.pointerdown={if @screen is some(screen) { carrying.grab(screen.set, event) }}
     on.click={press(cell)}
     aria-label="Row {cell.row + 1}, column {cell.column + 1}: {@contents}"
     style.left="{100 * (@area.x - @shot.x) / @shot.width}%"

@@ -16,7 +16,13 @@ import ./visitors
 
 // The screens and takings follow from the game. They're here so that they aren't worked out for
 // every frame.
-pub data Scene { game: Game, screens: List<Screen>, takings: Takings, tape: Tape, shows_cable: Bool }
+pub data Scene {
+  game: Game,
+  screens: List<Screen>,
+  takings: Takings,
+  tape: Tape,
+  shows_cable: Bool,
+}
 
 // `show` is how much of the show has played, if one is on.
 pub fn paint(pen: Pen, edit picture: Picture, scene: Scene, seconds: F64, show: F64?) {

@@ -1,6 +1,7 @@
 // The sets that are waiting on the floor, and the one that's open for repair.
 import icons { Icon }
 import ../attention
+import ../carrying
 import ../play
 import ../rules/chores
 import ../rules/parts { Kind }
@@ -38,6 +39,7 @@ view FloorRow(set: Int) {
     <button
       class="plain set-row"
       aria-pressed={attention.chosen == set}
+      on.pointerdown={carrying.grab(set, event)}
       on.click={attention.choose(set)}
     >
       <Thumbnail model={@stock.cabinets[set].model}/>

@@ -15,7 +15,9 @@ pub fn paint(pen: Pen, area: Area, seconds: F64) {
     pen.rotate(moth_x / 500)
     head(pen)
     is_blinking = seconds.floor_mod(5) > 4.8
-    for side in [-1.0, 1] { at(pen, side * 20, -2, () => eye(pen, moth_x / 10, moth_y / 22, is_blinking)) }
+    for side in [-1.0, 1] {
+      at(pen, side * 20, -2, () => eye(pen, moth_x / 10, moth_y / 22, is_blinking))
+    }
   })
 
   at(pen, moth_x, moth_y, () => moth(pen, seconds))
@@ -28,18 +30,26 @@ fn head(pen: Pen) {
   }
 
   oval(pen, 0, 4, 45, 37, fur)
-  for x in [-9.0, 0, 9] { polygon(pen, [(x - 3, -32), (x * 0.7, -15), (x + 3, -32)], "#d96a1c") }
+  for x in [-9.0, 0, 9] {
+    polygon(pen, [(x - 3, -32), (x * 0.7, -15), (x + 3, -32)], "#d96a1c")
+  }
+
   for side in [-1.0, 1] { oval(pen, side * 8, 21, 12, 10, "#fff0d8") }
   for side in [-1.0, 1] {
     line(pen, [(0, 14), (0, 18), (side * 3, 20.5), (side * 7, 19)], ink, 1)
-    for tilt in [-1.0, 0, 1] { line(pen, [(side * 15, 18 + tilt * 2), (side * 49, 17 + tilt * 8)], "white", 0.6) }
+    for tilt in [-1.0, 0, 1] {
+      line(pen, [(side * 15, 18 + tilt * 2), (side * 49, 17 + tilt * 8)], "white", 0.6)
+    }
   }
 
   polygon(pen, [(-5, 10), (5, 10), (0, 15.5)], "#f0557c")
 }
 
 fn eye(pen: Pen, across: F64, down: F64, is_shut: Bool) {
-  if is_shut { return line(pen, [(-9, 0), (-3, 2.5), (3, 2.5), (9, 0)], ink, 1.6) }
+  if is_shut {
+    return line(pen, [(-9, 0), (-3, 2.5), (3, 2.5), (9, 0)], ink, 1.6)
+  }
+
   oval(pen, 0, 0, 11, 9.5, ink)
   oval(pen, 0, 0, 10, 8.5, "#d4f55c")
   oval(pen, across, down, 3.2, 6, "#1c1230")

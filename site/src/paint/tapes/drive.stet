@@ -10,7 +10,9 @@ pub fn paint(pen: Pen, area: Area, seconds: F64) {
   sun(pen, seconds)
   for i in -9..=9 {
     (x, peak) = (F64(i) * 21, horizon - min(F64(i.abs()) * 9, 16.0) - 8 * scatter(i, 1))
-    if i != 0 { polygon(pen, [(x - 19, horizon), (x, peak), (x + 19, horizon)], "#4a1fa0") }
+    if i != 0 {
+      polygon(pen, [(x - 19, horizon), (x, peak), (x + 19, horizon)], "#4a1fa0")
+    }
   }
 
   grid(pen, Area { ..area, y: horizon, height: area.bottom() - horizon }, seconds)
@@ -33,7 +35,10 @@ fn sun(pen: Pen, seconds: F64) {
 
 fn grid(pen: Pen, land: Area, seconds: F64) {
   wash(pen, land, ["#8a24b8", "#2c1a8c"])
-  for i in -24..=24 { line(pen, [(F64(i) * 6, horizon), (F64(i) * 30, land.bottom())], "#45f0ff", 0.5) }
+  for i in -24..=24 {
+    line(pen, [(F64(i) * 6, horizon), (F64(i) * 30, land.bottom())], "#45f0ff", 0.5)
+  }
+
   for i in 0..8 {
     y = horizon + land.height * (F64(i) / 8 + seconds * 0.18).floor_mod(1).powi(2)
     line(pen, [(land.x, y), (land.right(), y)], "#45f0ff", 0.5)

@@ -27,7 +27,15 @@ pub fn paint(pen: Pen, area: Area, seconds: F64) {
 
 fn moon(pen: Pen) {
   disc(pen, 0, 0, 15, "#fff2c4")
-  for i in 0..5 { disc(pen, scatter(i, 4) * 17 - 8.5, scatter(i, 5) * 17 - 8.5, 1.5 + 2 * scatter(i, 6), "#e6cf94") }
+  for i in 0..5 {
+    disc(
+      pen,
+      scatter(i, 4) * 17 - 8.5,
+      scatter(i, 5) * 17 - 8.5,
+      1.5 + 2 * scatter(i, 6),
+      "#e6cf94",
+    )
+  }
 }
 
 fn ringed_planet(pen: Pen) {
@@ -42,7 +50,10 @@ fn rocket(pen: Pen, seconds: F64) {
   glow(pen, 0, 38, 36, "255 190 70", 0.7)
   polygon(pen, [(-10, 24), (-14, 38), (0, flame), (14, 38), (10, 24)], "#ff8a2a")
   polygon(pen, [(-6, 24), (-7, 35), (0, flame - 12), (7, 35), (6, 24)], "#fff08a")
-  for side in [-1.0, 1] { polygon(pen, [(side * 14, 0), (side * 28, 18), (side * 29, 36), (side * 9, 22)], "#ec3b4b") }
+  for side in [-1.0, 1] {
+    polygon(pen, [(side * 14, 0), (side * 28, 18), (side * 29, 36), (side * 9, 22)], "#ec3b4b")
+  }
+
   oval(pen, 0, -8, 18, 38, "#fffaf0")
   pen.clip()
   box(pen, Area(-18, -46, 36, 18), "#ec3b4b")

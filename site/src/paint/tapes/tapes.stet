@@ -9,10 +9,10 @@ import ./drive
 import ./moonshot
 
 pub table Tape | title: Str {
-  aquarium | "Goldfish"
-  drive | "Night Drive"
-  moonshot | "Moonshot"
-  cat | "Big Cat"
+  aquarium     | "Goldfish"
+  drive        | "Night Drive"
+  moonshot     | "Moonshot"
+  cat          | "Big Cat"
 }
 
 pub fn newest(frame: Frame) -> Tape { Tape.all[Int(frame)] }
