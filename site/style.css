@@ -31,6 +31,7 @@
 
 .top-bar { display: flex; flex-wrap: wrap; align-items: center; gap: 0.25rem 1rem; padding: 0.5rem 1rem }
 .top-bar select { width: auto; height: 2rem; min-height: 0; padding-block: 0 }
+.options { display: flex; margin-left: auto }
 .top-bar p { margin: 0; white-space: nowrap }
 
 .top-bar h1 {

@@ -1,8 +1,10 @@
 // The Television Tower: a roadside wall of salvaged televisions that share one picture.
+import icons { Icon }
 import widgets/tooltips
 import ./attention
 import ./box_office { BoxOffice }
 import ./carrying
+import ./help { Help }
 import ./paint/tapes/tapes
 import ./play
 import ./stage { Stage }
@@ -31,12 +33,25 @@ view Page() {
 }
 
 view TopBar() {
+  var shows_help = false
+
   <header class="top-bar">
     <h1>"The Television Tower"</h1>
     <TapePicker/>
     <p id="night">"Night {play.game.night}"</p>
     <p id="cash"><span class="sr-only">"Cash: "</span><b>{words.dollars(play.game.cash)}</b></p>
+    <div class="options">
+      <button
+        class="ghost icon small"
+        aria-label="How to play"
+        data-tip="How to play"
+        on.click={@shows_help = true}
+      >
+        <Icon name={icons.circle_question_mark}/>
+      </button>
+    </div>
   </header>
+  if @shows_help { <Help on.close={@shows_help = false}/> }
 }
 
 view TapePicker() {

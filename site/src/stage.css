@@ -14,7 +14,7 @@ canvas { position: absolute; inset: 0; width: 100%; height: 100% }
 .notices button { margin-left: auto; pointer-events: auto }
 
 .notices p {
-  max-width: 24rem;
+  max-width: 22rem;
   margin: 0;
   padding: 0.45rem 0.75rem;
   border-radius: 8px;

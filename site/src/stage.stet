@@ -1,5 +1,6 @@
 // The canvas, and the controls that lie over it.
 import browser
+import ./advice
 import ./attention
 import ./cells { Cells }
 import ./paint/picture { Picture }
@@ -44,6 +45,7 @@ pub view Stage() {
     ></canvas>
     <Cells/>
     <div class="notices">
+      if not play.is_showing { <p id="advice">{advice.next_step(play.game)}</p> }
       <p id="report" role="status">
         if not play.is_showing and play.last_night is some(report) { {words.morning_news(report)} }
       </p>

@@ -25,6 +25,8 @@ pub fn can_mend(stock: Stock, set: Int) -> Bool {
   Kind.all.any(kind => upgrade_for(stock, set, kind) is not none)
 }
 
+pub fn can_mend_wall(game: Game) -> Bool { game.wall.sets().any(set => can_mend(game.stock, set)) }
+
 // Spares may run short, so dead parts are replaced before tired ones, and earlier sets before
 // later.
 pub fn mend(edit game: Game, sets: [Int]) {

@@ -46,11 +46,9 @@ pub view Workshop() {
 }
 
 view Tools() {
-  live can_mend = play.game.wall.sets().any(set => chores.can_mend(play.game.stock, set))
-
   <div class="tools">
     <button
-      disabled={not @can_mend}
+      disabled={not chores.can_mend_wall(play.game)}
       data-tip="Fit the best spares to every set on the wall"
       on.click={play.mend(play.game.wall.sets())}
     >

@@ -1,0 +1,43 @@
+// The page of instructions.
+import widgets/dialog
+import ./rules/parts { Kind, tired_at }
+import ./rules/takings { pity_tips }
+import ./words
+import ./workshop/badges { KindIcon }
+
+pub view Help(on.close) {
+  <dialog.Dialog class="help" aria-label="How to play" on.close={on.close()}>
+    <h2 tabindex="-1" autofocus>"How to play"</h2>
+    <p>"Grow two flickering sets into a tower of 35, and open it with every screen working."</p>
+    <ol>
+      <li><b>"Buy junk"</b>" at the auction."</li>
+      <li>
+        <b>"Strip some sets to mend others."</b>
+        " A tube fits only its own model, and the other parts fit any set of their make."
+      </li>
+      <li><b>"Hang them"</b>" on the wall, and drag them into a solid block."</li>
+      <li>
+        <b>"Mind the cable."</b>
+        " A weak signal stage spoils every screen after it, and two tired ones are as bad as a dead one."
+      </li>
+      <li>
+        <b>"Open for the night."</b>
+        " Each car pays $1 a screen for your largest unbroken rectangle of working screens. Tips are ${pity_tips}, and $1 for each flawless screen."
+      </li>
+    </ol>
+    <h3>"Reading the picture"</h3>
+    <p>
+      "Every show wears the parts on the wall. At {tired_at}% a part is tired, which shows, and at 100% it's dead, which puts its screen out. The four lamps on a set stand for these parts, in order."
+    </p>
+    <ul class="symptoms">
+      for kind in Kind.all {
+        <li>
+          <b><KindIcon kind={kind}/>" {kind.title}: "</b>
+          "the set "<span class="is-tired">{words.symptom(kind, :tired)}</span>", and at last "
+          <span class="is-dead">{words.symptom(kind, :dead)}</span>"."
+        </li>
+      }
+    </ul>
+    <button class="primary" on.click={on.close()}>"Back to the wall"</button>
+  </dialog.Dialog>
+}
