@@ -1,9 +1,11 @@
 // The Television Tower: a roadside wall of salvaged televisions that share one picture.
 import icons { Icon }
+import widgets/dialog
 import widgets/tooltips
 import ./attention
 import ./box_office { BoxOffice }
 import ./carrying
+import ./finale { Finale }
 import ./help { Help }
 import ./paint/tapes/tapes
 import ./play
@@ -26,10 +28,25 @@ view Page() {
       <BoxOffice/>
     </div>
     <Workshop/>
+    if play.has_just_finished { <Finale/> }
+    <dialog.ConfirmDialog/>
     <carrying.CarriedSet/>
     // A tooltip would take the Escape that's meant to end a drag.
     if carrying.carried is none { <tooltips.Tooltips/> }
   </main>
+}
+
+fn offer_to_start_over() {
+  detail = "Your wall, your parts and your cash will all be gone."
+  if await dialog.confirm(
+    "Start a new game?",
+    detail: detail,
+    accept: "Start over",
+    is_destructive: true,
+  ) {
+    play.start_over()
+    attention.open(:auction)
+  }
 }
 
 view TopBar() {
@@ -48,6 +65,14 @@ view TopBar() {
         on.click={@shows_help = true}
       >
         <Icon name={icons.circle_question_mark}/>
+      </button>
+      <button
+        class="ghost icon small"
+        aria-label="New game"
+        data-tip="New game"
+        on.click={await offer_to_start_over()}
+      >
+        <Icon name={icons.rotate_ccw}/>
       </button>
     </div>
   </header>

@@ -1,5 +1,6 @@
-import test_tabs { css, open_tab }
-import ./visits { cash, cell }
+import test_tabs { css, open_blank_tab, open_tab }
+import ./rules/fixtures { game_with, tv }
+import ./visits { cash, cell, open_game }
 
 with test_tabs
 
@@ -14,4 +15,44 @@ test "a first visit has two flickering sets, a next step and instructions" {
   tab.click(css("#lot-barn .bid-sure"))
   expect tab.has_text(css("#advice"), "Sets are waiting")
   expect tab.texts(css(".count")) == ["2", "2"]
+}
+
+test "starting over asks first, and then clears the game and its Undo" {
+  tab = open_game(game_with([tv()], frame: :rack, cash: 77))
+  tab.click(cell(0, 0))
+  tab.click("Take down")
+  tab.click("New game")
+  tab.click("Cancel")
+  expect cash(tab) == "$77"
+  tab.click("New game")
+  tab.click("Start over")
+  expect cash(tab) == "$40" and tab.count(css(".cell")) == 6 and tab.is_disabled("Undo")
+  expect tab.count(css(".cell.chosen")) == 0
+}
+
+test "the finale comes once, after the first show with all 35 screens" {
+  set_time_limit(120s)
+  var game = game_with([tv(); 35], floor: [tv(), tv()], frame: :tower)
+  game.work(:strip(36))
+  tab = open_game(game)
+  tab.click("Open for the night")
+  tab.click("Skip to morning")
+  expect tab.has_text(
+    css("dialog"),
+    "On night 1, all 35 screens showed one picture. You salvaged 37 sets to do it, and stripped 1 of",
+  )
+  tab.click("Keep it running")
+  tab.click("Open for the night")
+  tab.click("Skip to morning")
+  expect not tab.is_visible("Keep it running") and cash(tab) == "$636"
+}
+
+test "a damaged save gives way to a new game, and the page says so" {
+  tab = open_blank_tab()
+  tab.store(:local, "tower", "static")
+  tab.visit("/")
+  expect tab.has_text(css("#report"), "couldn't be read") and cash(tab) == "$40"
+  tab.click("Open for the night")
+  tab.reload()
+  expect cash(tab) == "$51" and not tab.has_text(css("body"), "couldn't be read")
 }

@@ -24,12 +24,20 @@ pub live screens = @game.screens()
 pub live tonight = @game.takings()
 pub live can_undo = @history.can_undo()
 pub live is_showing = @show is not none
+pub live is_save_damaged = @save.is_unreadable
+pub live has_just_finished = @last_night is some(report) and @game.finished_on == report.night
 
 fn new_game() -> Game { Game(Random.below(1_000_000_000)) }
 
 fn forget_the_past() {
   @last_night = none
   @history.clear()
+}
+
+pub fn start_over() {
+  end_show()
+  forget_the_past()
+  @save.set(new_game())
 }
 
 // Saves a move, and returns whether it changed anything. If another tab has played on unheard, the

@@ -47,6 +47,7 @@ pub view Stage() {
     <div class="notices">
       if not play.is_showing { <p id="advice">{advice.next_step(play.game)}</p> }
       <p id="report" role="status">
+        if play.is_save_damaged { "Your saved game couldn't be read, so this is a new one." }
         if not play.is_showing and play.last_night is some(report) { {words.morning_news(report)} }
       </p>
       if play.is_showing {

@@ -5,6 +5,7 @@ import ../rules/screens { Screen }
 import ../rules/takings { Takings }
 import ./cable
 import ./desert
+import ./fireworks
 import ./frame
 import ./layout { Area }
 import ./picture { Picture }
@@ -26,9 +27,14 @@ pub data Scene {
 
 // `show` is how much of the show has played, if one is on.
 pub fn paint(pen: Pen, edit picture: Picture, scene: Scene, seconds: F64, show: F64?) {
-  seen = aim(pen, layout.shot(scene.game.wall.frame))
+  built = scene.game.wall.frame
+  seen = aim(pen, layout.shot(built))
   darkness = show.map(progress => min(8 * min(progress, 1 - progress), 1.0)) else 0.0
   desert.paint(pen, seen, seconds, darkness)
+  if show is some(progress) and scene.takings.admission() == built.cells().size {
+    fireworks.paint(pen, layout.wall_area(built), progress)
+  }
+
   paint_yard(pen, scene, seconds)
   paint_wall(pen, edit picture, scene, F64(pen.canvas.width) / seen.width, seconds)
   if show is some(progress) {

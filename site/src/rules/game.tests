@@ -1,3 +1,5 @@
+import ./fixtures { game_with, tv }
+
 test "a game starts with two flickering sets, which both work" {
   game = Game(1)
   expect game.screens().map(screen => screen.grades.power) == [:tired, :tired]
@@ -48,4 +50,17 @@ test "a save that puts two parts in one socket isn't read" {
   saved = json.encode(Game(1))
   expect json.try_decode<Game>(saved) is not none
   expect json.try_decode<Game>(saved.replace(`"kind":"tube"`, `"kind":"power"`)) is none
+}
+
+test "the game is finished by the whole tower, and not by 34 screens or a smaller frame" {
+  var sets = List.filled(35, tv())
+  sets[34].signal = 100
+  var game = game_with(sets, floor: [tv()], frame: :tower), small = game_with([tv(); 6])
+  game.hold_show()
+  small.hold_show()
+  expect game.finished_on is none and small.finished_on is none
+  game.work(:hang(35, Cell { column: 4, row: 6 }))
+  game.hold_show()
+  game.hold_show()
+  expect game.finished_on == 2
 }
