@@ -1,6 +1,7 @@
 // Shortcuts that save a player from doing many small jobs by hand. They only use Game.work.
 import ./game { Game }
-import ./parts { Grade, Kind }
+import ./parts { Grade, Kind, Part }
+import ./screens { Screen }
 import ./stock { Stock }
 import ./stretch
 import ./takings
@@ -18,7 +19,7 @@ fn upgrade_for(stock: Stock, set: Int, kind: Kind) -> Int? {
   grade = stock.grade(set, kind)
   if grade == :good { return none }
   spare = try spares_for(stock, set, kind).first()
-  if Int(stock.parts[spare].grade()) < Int(grade) { spare } else { none }
+  if stock.parts[spare].grade().beats(grade) { spare } else { none }
 }
 
 pub fn can_mend(stock: Stock, set: Int) -> Bool {
@@ -40,6 +41,13 @@ pub fn mend(edit game: Game, sets: [Int]) {
       }
     }
   }
+}
+
+// Whether a part is of a better grade than one that it could replace on one of these screens.
+pub fn is_wanted(part: Part, stock: Stock, screens: [Screen]) -> Bool {
+  screens.any(screen => {
+    part.fits(stock.cabinets[screen.set].model) and part.grade().beats(screen.grades.of(part.kind))
+  })
 }
 
 // The empty cell where one more working screen would make the largest rectangle.

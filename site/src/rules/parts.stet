@@ -7,6 +7,8 @@ pub const dead_at = 100
 pub type Wear = Int where 0 <= it <= dead_at
 pub type Grade = good | tired | dead
 
+pub fn Grade.beats(self, other: Grade) -> Bool { Int(self) < Int(other) }
+
 // `price` is about what one junk set fetches at auction, in dollars.
 pub table Make | title: Str | wear_per_night: Int | price: Int {
   halcyon      | "Halcyon"  | 4                   | 8

@@ -34,7 +34,12 @@ view JunkRow(junk: Junk, is_known: Bool) {
     <Thumbnail model={junk.model}/>
     <span class="name">{junk.model.title}</span>
     for kind in Kind.all {
-      <Chip kind={kind} part={if is_known { junk.part(kind) } else { none }} blank={:untested}/>
+      <Chip
+        kind={kind}
+        part={if is_known { junk.part(kind) } else { none }}
+        blank={:untested}
+        is_donor
+      />
     }
   </li>
 }

@@ -31,3 +31,15 @@ test "a bid needs the cash, and a lost lot stays lost after a reload" {
   expect tab.texts(css("#lot-motel .bids")) == ["Outbid. Someone else took these home."]
   expect cash(tab) == "$22"
 }
+
+test "a part is ringed if it fits a worse one on the wall, unless it's untested" {
+  motel = Lot {
+    seller: :motel,
+    sets: [tv(model: :comet, power: 1, tube: 2, sweep: 63, signal: 4)],
+    rival_percent: 90,
+  }
+
+  barn = Lot { seller: :barn, sets: [tv()], rival_percent: 60 }
+  tab = open_game(game_with([tv(power: 70, tube: 100, sweep: 90)], lots: [motel, barn]))
+  expect tab.texts(css(".wanted")) == ["1"]
+}

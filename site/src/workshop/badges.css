@@ -28,5 +28,7 @@
   font-weight: 700;
 }
 
+.wanted { box-shadow: inset 0 0 0 1.5px currentColor }
+
 .legend { display: flex; flex-wrap: wrap; gap: 0 0.6rem; color: var(--muted-foreground); font-size: 0.75rem }
 .legend span { display: inline-flex; align-items: center; gap: 0.15rem }

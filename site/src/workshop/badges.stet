@@ -1,6 +1,7 @@
 // Small pictures of sets and parts, which all the workshop's panes use.
 import icons { Icon }
 import ../play
+import ../rules/chores
 import ../rules/parts { Kind, Model, Part }
 import ../words
 
@@ -17,12 +18,17 @@ pub view KindIcon(kind: Kind) {
   }
 }
 
-// One socket, with the wear of the part in it. `blank` says why there's no part to show.
-pub view Chip(kind: Kind, part: Part?, blank: Blank) {
+// One socket, with the wear of the part in it. `blank` says why there's no part to show. With
+// `is_donor`, it's ringed if the wall could use that part.
+pub view Chip(kind: Kind, part: Part?, blank: Blank = :missing, is_donor: Bool = false) {
+  live is_wanted =
+    is_donor and part is some(found) and chores.is_wanted(found, play.game.stock, play.screens)
   live description = "{kind.title}: {part.map(words.wear) else blank.name}"
+    + if @is_wanted { ". Your wall needs it." } else { "" }
 
   <span
     class="socket-chip is-{part?.grade().name else blank.name}"
+    class.wanted={@is_wanted}
     role="img"
     aria-label={@description}
     data-tip={@description}
@@ -41,7 +47,11 @@ pub type Blank = missing | untested
 pub view SetChip(set: Int, kind: Kind) {
   live stock = play.game.stock
 
-  <Chip kind={kind} part={@stock.fitted(set, kind).map(id => @stock.parts[id])} blank={:missing}/>
+  <Chip
+    kind={kind}
+    part={@stock.fitted(set, kind).map(id => @stock.parts[id])}
+    is_donor={not play.game.wall.has(set)}
+  />
 }
 
 pub view Legend() {
@@ -49,6 +59,6 @@ pub view Legend() {
     for kind in Kind.all {
       <span><KindIcon kind={kind}/>{kind.name}</span>
     }
-    <span>"Numbers are % worn."</span>
+    <span>"Numbers are % worn. A ring marks a part that your wall needs."</span>
   </p>
 }

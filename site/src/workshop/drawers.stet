@@ -56,7 +56,7 @@ view Parts(rows: List<Row>, label: Str, empty: Str) {
         "kind" => "{row.kind}"
         "fits" => "{row.fits}"
         "wear" => if play.game.stock.parts.get(row.id) is some(part) {
-          <Chip kind={part.kind} part={part} blank={:missing}/>
+          <Chip kind={part.kind} part={part}/>
         }
         else => <MoveButton id={row.id}/>
       }
