@@ -75,6 +75,10 @@
 /* On a narrow screen the workshop goes under the wall, and the whole page scrolls. */
 @media (width < 56rem) {
   .yard { grid-template: auto 1fr / minmax(0, 1fr); height: auto; min-height: 100dvh }
-  .roadside { grid-template-rows: auto min(110vw, 34rem) auto }
+  .roadside { grid-template-rows: auto min(100vw, 34rem) auto }
+  .top-bar { column-gap: 0.5rem; padding-inline: 0.6rem; font-size: 0.85rem }
+  .top-bar h1 { flex: 1 1 5rem; font-size: 0.9rem; line-height: 1.1 }
+  .top-bar select { order: 1; width: 100% }
   .workshop { border-left: 0 }
+  .tools { position: sticky; bottom: 0; z-index: 5; background: var(--background) }
 }

@@ -7,6 +7,7 @@ import ./box_office { BoxOffice }
 import ./carrying
 import ./finale { Finale }
 import ./help { Help }
+import ./notices { Notices }
 import ./paint/tapes/tapes
 import ./play
 import ./stage { Stage }
@@ -25,6 +26,7 @@ view Page() {
     <div class="roadside">
       <TopBar/>
       <Stage/>
+      <Notices/>
       <BoxOffice/>
     </div>
     <Workshop/>

@@ -1,5 +1,6 @@
 import test_tabs { css, open_blank_tab, open_tab }
 import ./rules/fixtures { game_with, tv }
+import ./rules/game { Game }
 import ./visits { cash, cell, open_game }
 
 with test_tabs
@@ -55,4 +56,27 @@ test "a damaged save gives way to a new game, and the page says so" {
   tab.click("Open for the night")
   tab.reload()
   expect cash(tab) == "$51" and not tab.has_text(css("body"), "couldn't be read")
+}
+
+test "every pane fits a phone, and the notices keep clear of the wall" {
+  set_time_limit(120s)
+  var game =
+    game_with([tv(model: :regent); 2], floor: [tv(model: :regent); 2], frame: :tower, cash: 1234)
+  game.work(:strip(3))
+  game.hold_show()
+  tab = open_game(game)
+  tab.resize(390, 800)
+  expect not tab.bounding_box(css("#advice")).overlaps(tab.bounding_box(css("#roadside")))
+  for target in [css("#tab-cable"), css("#tab-drawers"), css("#tab-auction"), cell(0, 0)] {
+    tab.click(target)
+    expect not tab.overflows_horizontally(css("html, .pane, .parts"))
+  }
+}
+
+test "random presses never break the page" {
+  set_time_limit(240s)
+  tab = open_game(Game(3))
+  tab.run_random_steps(60)
+  tab.reload()
+  expect tab.count(css(".cell")) >= 6 and not tab.has_text(css("body"), "couldn't be read")
 }

@@ -12,3 +12,8 @@ dl div { display: block }
 dt { color: var(--muted-foreground); font-size: 0.7rem; letter-spacing: 0.08em; text-transform: uppercase }
 dd { margin: 0; font-size: 1.1rem; font-weight: 700; white-space: nowrap }
 .total dd { color: var(--gold) }
+
+@media (width < 40rem) {
+  dl { flex-basis: 100%; justify-content: space-between; gap: 0.5rem }
+  button { flex: 1 }
+}

@@ -1,13 +1,11 @@
 // The canvas, and the controls that lie over it.
 import browser
-import ./advice
 import ./attention
 import ./cells { Cells }
 import ./paint/picture { Picture }
 import ./paint/scene { Scene }
 import ./paint/shapes
 import ./play
-import ./words
 
 live shown = Scene {
   game: play.game,
@@ -44,15 +42,5 @@ pub view Stage() {
       on.mount={await animate(element)}
     ></canvas>
     <Cells/>
-    <div class="notices">
-      if not play.is_showing { <p id="advice">{advice.next_step(play.game)}</p> }
-      <p id="report" role="status">
-        if play.is_save_damaged { "Your saved game couldn't be read, so this is a new one." }
-        if not play.is_showing and play.last_night is some(report) { {words.morning_news(report)} }
-      </p>
-      if play.is_showing {
-        <button class="small" on.click={play.end_show()}>"Skip to morning"</button>
-      }
-    </div>
   </div>
 }
