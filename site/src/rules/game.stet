@@ -36,7 +36,11 @@ pub fn Game.new(seed: Int) -> Game {
 
 pub fn Game.screens(self) -> List<Screen> { screens.survey(@stock, @wall) }
 
-pub fn Game.takings(self) -> Takings { takings.count(@wall.frame, @screens()) }
+pub fn Game.takings(self) -> Takings {
+  claim result == takings.count(@wall.frame, screens.survey(@stock, @wall))
+
+  takings.count(@wall.frame, @screens())
+}
 
 pub fn Game.floor(self) -> List<Int> {
   var sets = List<Int>()

@@ -38,6 +38,8 @@ pub table snow_from(signal: Grade) -> Int {
 pub data Screen { set: Int, cell: Cell, grades: Grades, snow: Int }
 
 pub fn Screen.is_working(self) -> Bool {
+  claim if @is_flawless() { result }
+
   @grades.power != :dead and @grades.tube != :dead and @grades.sweep != :dead and @snow < lost_at
 }
 
@@ -122,4 +124,15 @@ pub proof fn good_stages_make_no_snow(stock: Stock, wall: Wall, at: Int) {
   require 0 <= at < wall.mounts.size
   require every i in 0..=at { stock.grade(wall.mounts[i].set, :signal) == :good }
   claim survey(stock, wall)[at].snow == 0
+}
+
+pub proof fn a_dead_or_missing_part_puts_its_screen_out(
+  stock: Stock,
+  wall: Wall,
+  at: Int,
+  kind: Kind,
+) {
+  require 0 <= at < wall.mounts.size
+  require stock.grade(wall.mounts[at].set, kind) == :dead
+  claim not survey(stock, wall)[at].is_working()
 }

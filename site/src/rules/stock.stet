@@ -61,6 +61,12 @@ fn Stock.holds(self, set: Int, kind: Kind, id: Int) -> Bool {
 
 // An empty socket is as bad as a dead part.
 pub fn Stock.grade(self, set: Int, kind: Kind) -> Grade {
+  claim every id, part in @parts {
+    if @holds(set, kind, id) { result == part.grade() }
+  }
+
+  claim result == :dead or any id in 0..@parts.size { @holds(set, kind, id) }
+
   id = @fitted(set, kind) else return :dead
   @parts[id].grade()
 }

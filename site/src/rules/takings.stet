@@ -42,3 +42,11 @@ pub fn count(frame: Frame, screens: [Screen]) -> Takings {
     tips: pity_tips + screens.count(screen => screen.is_flawless()),
   }
 }
+
+// A player is never punished at the gate for getting another screen to work.
+pub proof fn a_repair_never_lowers_admission(frame: Frame, before: [Screen], after: [Screen]) {
+  require every cell in working_cells(before) { working_cells(after).has(cell) }
+  claim count(frame, before).admission() <= count(frame, after).admission()
+
+  prove is_unbroken(count(frame, before).stretch, frame, working_cells(after))
+}
