@@ -10,6 +10,7 @@ import ./help { Help }
 import ./notices { Notices }
 import ./paint/tapes/tapes
 import ./play
+import ./sound { MuteButton }
 import ./stage { Stage }
 import ./words
 import ./workshop/workshop { Workshop }
@@ -60,6 +61,7 @@ view TopBar() {
     <p id="night">"Night {play.game.night}"</p>
     <p id="cash"><span class="sr-only">"Cash: "</span><b>{words.dollars(play.game.cash)}</b></p>
     <div class="options">
+      <MuteButton/>
       <button
         class="ghost icon small"
         aria-label="How to play"

@@ -80,3 +80,11 @@ test "random presses never break the page" {
   tab.reload()
   expect tab.count(css(".cell")) >= 6 and not tab.has_text(css("body"), "couldn't be read")
 }
+
+test "Mute lasts through a reload" {
+  tab = open_game(Game(1))
+  expect tab.attribute("Mute", "aria-pressed") == "false"
+  tab.click("Mute")
+  tab.reload()
+  expect tab.attribute("Mute", "aria-pressed") == "true"
+}

@@ -5,6 +5,7 @@ import ./rules/auction { Bid }
 import ./rules/chores
 import ./rules/game { Game, Job }
 import ./rules/report { Report }
+import ./sound
 
 const show_length = 6s
 
@@ -57,7 +58,9 @@ fn make_move(change: fn(edit Game)) -> ignorable Bool {
 // Work in the yard can be undone, back as far as the last time that money was at stake.
 fn tinker(change: fn(edit Game)) {
   before = copy @game
-  if make_move(change) { @history.record(before) }
+  if not make_move(change) { return }
+  @history.record(before)
+  sound.play(:clunk)
 }
 
 pub fn work(job: Job) { tinker(it => it.work(job)) }
@@ -70,11 +73,15 @@ pub fn take_back() {
 }
 
 pub fn place_bid(index: Int, bid: Bid) {
-  if make_move(it => it.bid(index, bid)) { @history.clear() }
+  if not make_move(it => it.bid(index, bid)) { return }
+  @history.clear()
+  sound.play(if @game.lots[index].outcome == :won { :won } else { :lost })
 }
 
 pub fn build() {
-  if make_move(it => it.build()) { @history.clear() }
+  if not make_move(it => it.build()) { return }
+  @history.clear()
+  sound.play(:won)
 }
 
 pub fn open_for_the_night() {
@@ -83,6 +90,7 @@ pub fn open_for_the_night() {
   @history.clear()
   @last_night = Report(before, @save.value)
   @show = Show { before, opened: Clock.monotonic() }
+  sound.play(:show)
 }
 
 pub fn end_show() { @show = none }

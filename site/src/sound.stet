@@ -1,0 +1,51 @@
+// A few quiet notes for each thing that happens, and the button that turns them off.
+import browser
+import icons { Icon }
+import storage
+
+pub type Cue = clunk | won | lost | show
+
+live muted = storage.slot("muted", false)
+
+// A browser allows sound only after a click or a key press, so this is made for the first cue.
+var audio: AudioContext? = none
+
+// Each note is in semitones above middle C.
+fn tune(cue: Cue) -> List<F64> {
+  match cue {
+    :clunk => [-12]
+    :won => [7, 12, 16]
+    :lost => [-2, -7]
+    :show => [0, 4, 7, 12, 9, 12, 16, 19]
+  }
+}
+
+pub fn play(cue: Cue) {
+  if @muted.value { return }
+  if @audio is none and window.supports("AudioContext") { @audio = AudioContext() }
+  context = @audio else return
+  for i, note in tune(cue) { pluck(context, note, context.current_time + 0.1 * F64(i)) }
+}
+
+fn pluck(context: AudioContext, note: F64, start: F64) {
+  tone = OscillatorNode(context, frequency: 261.63 * (note / 12).exp2(), type: :triangle)
+  volume = GainNode(context)
+  volume.gain.set_value_at_time(0.12, start)
+  volume.gain.exponential_ramp_to_value_at_time(0.001, start + 0.3)
+  tone.connect(volume)
+  volume.connect(context.destination)
+  tone.start(start)
+  tone.stop(start + 0.3)
+}
+
+pub view MuteButton() {
+  <button
+    class="ghost icon small"
+    aria-label="Mute"
+    data-tip="Mute"
+    aria-pressed={@muted.value}
+    on.click={@muted.set(not @muted.value)}
+  >
+    if @muted.value { <Icon name={icons.volume_x}/> } else { <Icon name={icons.volume_2}/> }
+  </button>
+}
