@@ -20,6 +20,10 @@ pub fn next_step(game: Game) -> Text {
     return "Sets are waiting at the bench. Strip the worst for parts, then mend and hang the rest."
   }
 
+  if is_yet_to_bid(game) and game.night == 1 {
+    return "Two flickering sets today, and a tower of 35 someday. Bid on a lot of junk to begin."
+  }
+
   if is_yet_to_bid(game) {
     return "Bid on a lot at the auction, for more sets and their parts."
   }

@@ -2,6 +2,8 @@ import ./rules/fixtures { game_with, tv }
 
 test "a new player is sent to the auction, and then to the bench" {
   var game = Game(1)
+  expect next_step(game).starts_with("Two flickering sets")
+  game.hold_show()
   expect next_step(game).starts_with("Bid on a lot")
   game.bid(2, :sure)
   expect next_step(game).starts_with("Sets are waiting")

@@ -8,7 +8,7 @@ pub fn paint(pen: Pen, sets: Area, progress: F64) {
     age = (progress - 0.15 - F64(i) * 0.045) / 0.24
     if not (0 < age < 1) { continue }
     side = if i % 2 == 0 { -1.0 } else { 1.0 }
-    x = side * sets.width * (0.55 + 0.35 * scatter(i, 1))
+    x = side * sets.width * (0.55 + 0.22 * scatter(i, 1))
     y = sets.y - 50 + scatter(i, 2) * sets.height * 0.55
     at(pen, x, y + 30 * age * age, () => burst(pen, sets.width * 0.2, i * 67 % 360, age))
   }

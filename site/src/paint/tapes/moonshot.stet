@@ -21,6 +21,7 @@ pub fn paint(pen: Pen, area: Area, seconds: F64) {
 
   at(pen, 13 * wave(seconds * 0.07), -8 + 3 * wave(seconds * 0.2), () => {
     pen.rotate(0.2 * wave(seconds * 0.07 + 0.25))
+    pen.scale(0.85, 0.85)
     rocket(pen, seconds)
   })
 }
