@@ -35,10 +35,11 @@
 .top-bar p { margin: 0; white-space: nowrap }
 
 .top-bar h1 {
-  flex: 1 0 auto;
+  flex: 1 1 5rem;
   margin: 0;
   color: #ffd9e8;
-  font-size: 1.2rem;
+  font-size: clamp(0.9rem, 1.5vw, 1.2rem);
+  line-height: 1.1;
   font-style: italic;
   font-weight: 700;
   text-shadow: 0 0 4px #ff6fa8, 0 0 16px #ff3d8b;
@@ -77,7 +78,6 @@
   .yard { grid-template: auto 1fr / minmax(0, 1fr); height: auto; min-height: 100dvh }
   .roadside { grid-template-rows: auto min(100vw, 34rem) auto }
   .top-bar { column-gap: 0.5rem; padding-inline: 0.6rem; font-size: 0.85rem }
-  .top-bar h1 { flex: 1 1 5rem; font-size: 0.9rem; line-height: 1.1 }
   .top-bar select { order: 1; width: 100% }
   .workshop { border-left: 0 }
   .tools { position: sticky; bottom: 0; z-index: 5; background: var(--background) }

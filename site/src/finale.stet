@@ -8,7 +8,11 @@ pub view Finale() {
   live stripped = @stock.cabinets.count(cabinet => cabinet.is_stripped)
 
   if not @is_dismissed and play.game.finished_on is some(night) {
-    <dialog.Dialog aria-label="The tower is finished" on.close={@is_dismissed = true}>
+    <dialog.Dialog
+      class="finale"
+      aria-label="The tower is finished"
+      on.close={@is_dismissed = true}
+    >
       <h2>"You can see it from the next state"</h2>
       <p>
         "On night {night}, all 35 screens showed one picture. You salvaged {@stock.cabinets.size} sets to do it, and stripped {@stripped} of them for parts."

@@ -25,7 +25,7 @@
 #report { max-width: 17rem; margin-left: auto; color: var(--gold) }
 
 /* A narrow screen has no sky to spare, so these go under the wall. */
-@media (width < 56rem) {
+@media (width < 72rem) {
   .notices { grid-area: 3 / 1; flex-direction: column; justify-content: start; gap: 0; min-height: 3.6rem; padding-inline: 1rem }
   .notices p, #report { max-width: none; margin: 0; padding: 0; background: none }
 }

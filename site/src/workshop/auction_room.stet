@@ -21,7 +21,7 @@ pub view AuctionRoom() {
       <div class="bids" aria-live="polite">
         match lot.outcome {
           :open => for bid in Bid.all { <BidButton index={index} lot={lot} bid={bid}/> }
-          :won => <p class="is-good">"Sold to you! They're waiting at the bench."</p>
+          :won => <p class="is-good">"Sold to you, and delivered to the bench!"</p>
           :lost => <p class="is-dead">"Outbid. Someone else took these home."</p>
         }
       </div>
