@@ -58,9 +58,7 @@ fn snow_along(stages: [Grade]) -> List<Int> {
   claim every i, snow in result { snow == stages[..i + 1].sum(snow_from) }
 
   var layers = List<Int>(), total = 0
-  for i, stage in stages {
-    invariant total == stages[..i].sum(snow_from)
-
+  for stage in stages {
     total += snow_from(stage)
     layers.push(total)
   }

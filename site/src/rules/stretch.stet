@@ -30,12 +30,6 @@ pub fn largest(frame: Frame, working: [Cell]) -> Stretch {
 
   var best = Stretch {}
   for bottom in 0..frame.rows {
-    invariant every other: Stretch {
-      if is_unbroken(other, frame, working) and other.bottom < bottom {
-        other.area() <= best.area()
-      }
-    }
-
     for left in 0..frame.columns {
       invariant every other: Stretch {
         is_tried = other.bottom < bottom or (other.bottom == bottom and other.left < left)
