@@ -88,3 +88,10 @@ test "Mute lasts through a reload" {
   tab.reload()
   expect tab.attribute("Mute", "aria-pressed") == "true"
 }
+
+test "a reload doesn't reroll the first morning's lots" {
+  tab = open_tab("/")
+  lots = tab.texts(css(".tray"))
+  tab.reload()
+  expect lots.size == 3 and tab.texts(css(".tray")) == lots
+}

@@ -30,6 +30,11 @@ pub live has_just_finished = @last_night is some(report) and @game.finished_on =
 
 fn new_game() -> Game { Game(Random.below(1_000_000_000)) }
 
+// Until the first game is saved, a reload would draw other lots.
+task save_the_first_game {
+  if @save.found is none and not @is_save_damaged { @save.set(@first_game) }
+}
+
 fn forget_the_past() {
   @last_night = none
   @history.clear()
