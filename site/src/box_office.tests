@@ -1,4 +1,4 @@
-import test_tabs { css, wait }
+import test_tabs { BrowserTab, css, wait }
 import ./rules/fixtures { game_with, tv }
 import ./visits { cash, cell, color_under, open_game }
 
@@ -60,4 +60,24 @@ test "a double click builds one frame" {
   tab = open_game(game_with([tv()], cash: 500))
   tab.double_click("Build 4 × 3 for $50")
   expect cash(tab) == "$450"
+}
+
+// Which of some points on the sign's digit are lit.
+fn sign_pattern(tab: BrowserTab) -> List<Bool> {
+  wait(300ms)
+  List.filled_by(9, i => {
+    color_under(tab, cell(2, 1), 1.56 + 0.05 * F64(i % 3), 0.69 + 0.07 * F64(i / 3)).r > 150
+  })
+}
+
+test "the sign changes with the admission, and not with the tips" {
+  set_time_limit(120s)
+  tab = open_game(game_with([tv()], floor: [tv()]))
+  one_dollar = sign_pattern(tab)
+  tab.click(css("#tab-bench"))
+  tab.click(css("#floor-1 .set-row"))
+  tab.click(cell(2, 0))
+  expect sign_pattern(tab) == one_dollar
+  tab.click(cell(1, 0))
+  expect sign_pattern(tab) != one_dollar
 }

@@ -67,3 +67,12 @@ test "the screens share one picture, so the water is deeper on the lower row" {
   tab = open_game(game_with([tv(); 6]))
   expect color_under(tab, cell(0, 1), 0.3, 0.25).g > color_under(tab, cell(0, 0), 0.3, 0.25).g + 50
 }
+
+test "nothing flickers or rolls for someone who has asked for less motion" {
+  tab = open_game(game_with([tv(power: 70, sweep: 70, signal: 70)]))
+  tab.set_reduced_motion(true)
+  wait(500ms)
+  before = samples(tab, cell(0, 0))
+  wait(1s)
+  expect samples(tab, cell(0, 0)) == before
+}

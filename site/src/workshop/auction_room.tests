@@ -1,7 +1,7 @@
 import test_tabs { BrowserTab, css }
 import ../rules/auction { Lot }
 import ../rules/fixtures { game_with, tv }
-import ../visits { cash, open_game }
+import ../visits { cash, cell, open_game }
 
 with test_tabs
 
@@ -42,4 +42,16 @@ test "a part is ringed if it fits a worse one on the wall, unless it's untested"
   barn = Lot { seller: :barn, sets: [tv()], rival_percent: 60 }
   tab = open_game(game_with([tv(power: 70, tube: 100, sweep: 90)], lots: [motel, barn]))
   expect tab.texts(css(".wanted")) == ["1"]
+}
+
+test "Undo can't take back a lost bid, or a new frame" {
+  tab = open_auction(60)
+  for column, purchase in [css("#lot-motel .bid-low"), "Build 4 × 3 for $50"] {
+    tab.click(cell(column, 0))
+    tab.click(cell(column + 1, 0))
+    tab.click(css("#tab-auction"))
+    expect not tab.is_disabled("Undo")
+    tab.click(purchase)
+    expect tab.is_disabled("Undo")
+  }
 }

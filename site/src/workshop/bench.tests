@@ -76,3 +76,10 @@ test "a tab that missed another's move catches up, and doesn't save over it" {
   tab.click("Strip for parts")
   expect cash(tab) == "$99" and tab.texts(css("#floor .name")) == ["Kuro Slate #2"]
 }
+
+test "a gauge shows how much life its part has left" {
+  tab = open_game(game_with([tv(tube: 75)]))
+  tab.click(cell(0, 0))
+  whole = tab.bounding_box(css("#socket-tube .gauge")).width
+  expect tab.bounding_box(css("#socket-tube .gauge span")).width.is_near(whole / 4, 0.5)
+}
