@@ -82,19 +82,31 @@ pub fn Game.work(edit self, job: Job) {
 }
 
 pub fn Game.can_bid(self, index: Int, bid: Bid) -> Bool {
+  claim result
+    == (0 <= index < @lots.size and @lots[index].outcome == :open and @lots[index].price(bid) <= @cash)
+
   @lots.get(index) is some(lot) and lot.outcome == :open and lot.price(bid) <= @cash
 }
 
 pub fn Game.bid(edit self, index: Int, bid: Bid) {
   spec wins = (old self).can_bid(index, bid) and (old @lots)[index].is_won_by(bid)
   claim @cash == old @cash - if wins { (old @lots)[index].price(bid) } else { 0 }
+
+  // A won lot delivers the sets that it showed, part for part, and nothing else arrives.
   claim if wins {
-    @stock.parts.size == old @stock.parts.size + 4 * @lots[index].sets.size
+    @stock.has_gained((old @lots)[index].sets, old @stock)
   } else {
     @stock == old @stock
   }
 
+  // A bid leaves the wall, the parts that you had and the other lots as they were.
   claim @stock.has_kept(old @stock)
+  claim identical(self, Game { ..old self, stock: @stock, lots: @lots, cash: @cash })
+  claim @lots.size == old @lots.size
+  claim every i, lot in old @lots {
+    is_settled = i == index and (old self).can_bid(index, bid)
+    @lots[i] == if is_settled { Lot { ..lot, outcome: if wins { :won } else { :lost } } } else { lot }
+  }
 
   // A lot can't be bought twice, or tried again after it's lost.
   claim if old @can_bid(index, bid) {

@@ -75,6 +75,8 @@ pub data Junk { model: Model, power: Wear, tube: Wear, sweep: Wear, signal: Wear
 pub Junk is Json
 
 pub fn Junk.part(self, kind: Kind) -> Part {
+  claim result.kind == kind and result.model == @model
+
   wear = match kind {
     :power => @power
     :tube => @tube

@@ -101,9 +101,22 @@ pub fn Stock.receive(edit self, junk: Junk) -> Int {
 
 pub fn Stock.receive_all(edit self, sets: [Junk]) {
   claim @has_kept(old self)
-  claim @parts.size == old @parts.size + 4 * sets.size
+  claim @has_gained(sets, old self)
 
   for junk in sets { _ = @receive(junk) }
+}
+
+// All that's new since `earlier` is these sets, each with the very parts that it was sold with.
+pub spec fn Stock.has_gained(self, sets: [Junk], earlier: Stock) -> Bool {
+  @cabinets.size == earlier.cabinets.size + sets.size
+    and @parts.size == earlier.parts.size + 4 * sets.size
+    and every i, junk in sets {
+      set = earlier.cabinets.size + i
+      @cabinets[set] == Cabinet { model: junk.model } and every kind: Kind {
+        id = earlier.parts.size + 4 * i + Int(kind)
+        @parts[id] == junk.part(kind) and @places[id] == :in_set(set)
+      }
+    }
 }
 
 // Everything that `earlier` had is still here, unmoved and no more worn.

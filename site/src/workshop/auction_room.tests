@@ -21,6 +21,28 @@ test "a tested lot shows its parts, and a barn find only once it's bought" {
   expect cash(tab) == "$15"
 }
 
+test "a won lot reaches the floor with the parts that it showed, and leaves the cable alone" {
+  sets = [
+    tv(model: :comet, power: 1, tube: 62, sweep: 3, signal: 100),
+    tv(model: :slate, power: 75, tube: 6, sweep: 100, signal: 8),
+  ]
+
+  lots = [
+    Lot { seller: :motel, sets: [tv()], rival_percent: 90 },
+    Lot { seller: :shop, sets, rival_percent: 90 },
+  ]
+
+  tab = open_game(game_with([tv(), tv(), tv()], cash: 99, lots: lots))
+  shown: List<Text> = ["1", "62", "3", "✕", "75", "6", "✕", "8"]
+  expect tab.texts(css("#lot-shop .socket-chip")) == shown
+  tab.click(css("#lot-shop .bid-sure"))
+  tab.click(css("#tab-bench"))
+  expect tab.texts(css("#floor .name")) == ["Orbit Comet #4", "Kuro Slate #5"]
+  expect tab.texts(css("#floor .socket-chip")) == shown
+  tab.click(css("#tab-cable"))
+  expect tab.texts(css(".link-row .name")) == ["Orbit Pop #1", "Orbit Pop #2", "Orbit Pop #3"]
+}
+
 test "a bid needs the cash, and a lost lot stays lost after a reload" {
   tab = open_auction(22)
   expect tab.texts(css("#lot-motel button b")) == ["Low $17", "Fair $22", "Sure $28"]
