@@ -83,7 +83,9 @@ pub fn Game.work(edit self, job: Job) {
 
 pub fn Game.can_bid(self, index: Int, bid: Bid) -> Bool {
   claim result
-    == (0 <= index < @lots.size and @lots[index].outcome == :open and @lots[index].price(bid) <= @cash)
+    == (0 <= index < @lots.size
+      and @lots[index].outcome == :open
+      and @lots[index].price(bid) <= @cash)
 
   @lots.get(index) is some(lot) and lot.outcome == :open and lot.price(bid) <= @cash
 }
@@ -105,7 +107,12 @@ pub fn Game.bid(edit self, index: Int, bid: Bid) {
   claim @lots.size == old @lots.size
   claim every i, lot in old @lots {
     is_settled = i == index and (old self).can_bid(index, bid)
-    @lots[i] == if is_settled { Lot { ..lot, outcome: if wins { :won } else { :lost } } } else { lot }
+    @lots[i]
+      == if is_settled {
+        Lot { ..lot, outcome: if wins { :won } else { :lost } }
+      } else {
+        lot
+      }
   }
 
   // A lot can't be bought twice, or tried again after it's lost.

@@ -44,7 +44,11 @@ pub Wall is Json
 
 pub fn Wall.new() -> Wall { Wall { frame: :crates, mounts: [] } }
 
-pub fn Wall.sets(self) -> List<Int> { @mounts.map(mount => mount.set) }
+pub fn Wall.sets(self) -> List<Int> {
+  claim result.size == @mounts.size and every i, mount in @mounts { result[i] == mount.set }
+
+  @mounts.map(mount => mount.set)
+}
 
 pub fn Wall.has(self, set: Int) -> Bool { @mounts.any(mount => mount.set == set) }
 
@@ -63,6 +67,13 @@ pub fn Wall.hang(edit self, set: Int, cell: Cell) {
   claim if @frame.has(cell) { @mounts.has(Mount { set, cell }) } else { identical(self, old self) }
   claim every mount in @mounts { mount.set == set or (old self).has(mount.set) }
 
+  // Every other set stays in its cell, and at its position on the cable.
+  claim every i, mount in old @mounts {
+    if mount.set != set and mount.cell != cell { @mounts.get(i) == mount }
+  }
+
+  claim if @frame.has(cell) { @has_hung(set, cell, old self) }
+
   // Moving a set about the wall never reorders the cable.
   claim if old @has(set) { @sets() == old @sets() }
 
@@ -78,6 +89,23 @@ pub fn Wall.hang(edit self, set: Int, cell: Cell) {
   }
 }
 
+// This is `earlier` with the set in that cell, and with nothing else moved but the set that was
+// there.
+pub spec fn Wall.has_hung(self, set: Int, cell: Cell, earlier: Wall) -> Bool {
+  if earlier.mounts.first_where(mount => mount.set == set) is some(moved) {
+    @mounts.size == earlier.mounts.size and every i, was in earlier.mounts {
+      now = if was.set == set { cell } else if was.cell == cell { moved.cell } else { was.cell }
+      @mounts[i] == Mount { set: was.set, cell: now }
+    }
+  } else if earlier.mounts.any(mount => mount.cell == cell) {
+    @mounts.size == earlier.mounts.size and every i, was in earlier.mounts {
+      @mounts[i] == if was.cell == cell { Mount { set, cell } } else { was }
+    }
+  } else {
+    @mounts == earlier.mounts + [Mount { set, cell }]
+  }
+}
+
 // The cable is joined up again around the gap.
 pub fn Wall.take_down(edit self, set: Int) {
   claim @frame == old @frame
@@ -90,7 +118,11 @@ pub fn Wall.take_down(edit self, set: Int) {
 pub fn Wall.splice(edit self, set: Int, position: Int) {
   claim @frame == old @frame
   claim is_permutation(@mounts, old @mounts)
-  claim if old @has(set) and 0 <= position < @mounts.size { @mounts[position].set == set }
+  claim if old @has(set) and 0 <= position < @mounts.size {
+    @has_spliced(set, position, old self)
+  } else {
+    identical(self, old self)
+  }
 
   from = @position_of(set) else return
   if not (0 <= position < @mounts.size) { return }
@@ -98,8 +130,17 @@ pub fn Wall.splice(edit self, set: Int, position: Int) {
   @mounts.insert(position, mount)
 }
 
+// This is `earlier` with the set at that position on the cable, and the others in the same order.
+pub spec fn Wall.has_spliced(self, set: Int, position: Int, earlier: Wall) -> Bool {
+  earlier.mounts.find_where(mount => mount.set == set) is some(from)
+    and @mounts.get(position) == earlier.mounts[from]
+    and @mounts[..position] + @mounts[position + 1..]
+      == earlier.mounts[..from] + earlier.mounts[from + 1..]
+}
+
 pub fn Wall.enlarge(edit self) {
   claim @mounts == old @mounts
+  claim @frame == (next_frame(old @frame) else old @frame)
 
   @frame = next_frame(@frame) else return
 }
