@@ -42,6 +42,8 @@ pub Part is Json
 
 // A tube fits only its own model. The other parts fit any model of the same make.
 pub fn Part.fits(self, model: Model) -> Bool {
+  claim result == (@model == model or (@kind != :tube and @model.make == model.make))
+
   if @kind == :tube { @model == model } else { @model.make == model.make }
 }
 

@@ -38,6 +38,8 @@ pub Stock is Json
 pub fn Stock.new() -> Stock { Stock { cabinets: [], parts: [], places: [] } }
 
 pub fn Stock.has_set(self, set: Int) -> Bool {
+  claim result == (@cabinets.get(set) is some(cabinet) and not cabinet.is_stripped)
+
   0 <= set < @cabinets.size and not @cabinets[set].is_stripped
 }
 
@@ -171,7 +173,12 @@ pub fn Stock.scrap(edit self, id: Int) {
 
 // Puts away all of a set's parts, and breaks up its cabinet.
 pub fn Stock.strip(edit self, set: Int) {
-  claim @parts == old @parts
+  claim @parts == old @parts and @cabinets.size == old @cabinets.size
+  claim every other, cabinet in old @cabinets {
+    @cabinets[other]
+      == if other == set { Cabinet { ..cabinet, is_stripped: true } } else { cabinet }
+  }
+
   claim every other: Int {
     @has_set(other) == (other != set and (old self).has_set(other))
   }

@@ -50,7 +50,11 @@ pub fn Wall.sets(self) -> List<Int> {
   @mounts.map(mount => mount.set)
 }
 
-pub fn Wall.has(self, set: Int) -> Bool { @mounts.any(mount => mount.set == set) }
+pub fn Wall.has(self, set: Int) -> Bool {
+  claim result == @sets().has(set)
+
+  @mounts.any(mount => mount.set == set)
+}
 
 // How far along the cable a set is, from 0.
 pub fn Wall.position_of(self, set: Int) -> Int? { @mounts.find_where(mount => mount.set == set) }
