@@ -21,6 +21,14 @@ pub type Game {
 }
   claim @cash >= 0
   claim every mount in @wall.mounts { @stock.has_set(mount.set) }
+  // These cover every move, including any that's added later. No part is lost, and only a show
+  // wears one.
+  claim every method except [hold_show] {
+    every id, part in old @stock.parts { @stock.parts.get(id) == part }
+  }
+  // Only an auction brings parts, and only a show brings cash or a new day.
+  claim every method except [bid] { @stock.parts.size == old @stock.parts.size }
+  claim every method except [hold_show] { @cash <= old @cash and @night == old @night }
 
 pub Game is Json
 
@@ -196,7 +204,21 @@ pub fn Game.can_build(self) -> Bool {
 }
 
 pub fn Game.build(edit self) {
-  claim @stock == old @stock and @wall.mounts == old @wall.mounts
+  claim identical(self, Game { ..old self, wall: @wall, cash: @cash })
+  claim @wall.mounts == old @wall.mounts
+
+  // The next frame is built whenever it can be paid for, and costs just its price.
+  claim if next_frame(old @wall.frame) is some(next) and next.price <= old @cash {
+    @wall.frame == next and @cash == old @cash - next.price
+  } else {
+    identical(self, old self)
+  }
+
+  // Nobody pays for a frame that's no larger, or that draws no more cars.
+  claim if @cash != old @cash {
+    was = old @wall.frame
+    @wall.frame.columns * @wall.frame.rows > was.columns * was.rows and @wall.frame.cars > was.cars
+  }
 
   if not @can_build() { return }
   @wall.enlarge()
@@ -207,9 +229,15 @@ pub fn Game.build(edit self) {
 pub fn Game.hold_show(edit self) {
   claim @cash == old @cash + (old self).takings().total()
   claim @wall == old @wall and @stock.places == old @stock.places
+  claim @stock.cabinets == old @stock.cabinets and @night == old @night + 1 and @seed == old @seed
   claim every id, part in old @stock.parts {
-    @stock.parts[id] == if @stock.places[id].is_among(@wall.sets()) { part.worn() } else { part }
+    is_on_wall = any mount in @wall.mounts { @stock.places[id] == :in_set(mount.set) }
+    @stock.parts[id] == if is_on_wall { part.worn() } else { part }
   }
+
+  // The first show with all 35 screens finishes the game, and it then stays finished.
+  spec is_first_whole = (old @finished_on) is none and (old self).takings().admission() == 35
+  claim @finished_on == if is_first_whole { some(old @night) } else { old @finished_on }
 
   earned = @takings()
   is_whole_tower = @wall.frame == :tower and earned.admission() == @wall.frame.cells().size

@@ -58,6 +58,7 @@ pub fn Part.grade(self) -> Grade {
 pub fn Part.worn(self) -> Part {
   claim result.kind == @kind and result.model == @model
   claim result.wear > @wear or result.wear == dead_at
+  claim result.wear == dead_at or result.wear == @wear + @model.make.wear_per_night
 
   // Nothing dies without warning: a part is always seen to be tired first.
   claim if @grade() == :good { result.grade() != :dead }
