@@ -16,6 +16,12 @@ pub fn spares_for(stock: Stock, set: Int, kind: Kind) -> List<Int> {
 
 // The best spare for a socket, if it's of a better grade than what's there.
 fn upgrade_for(stock: Stock, set: Int, kind: Kind) -> Int? {
+  claim if result is some(spare) {
+    stock.can_fit(spare, set)
+      and stock.parts[spare].kind == kind
+      and Int(stock.parts[spare].grade()) < Int(stock.grade(set, kind))
+  }
+
   grade = stock.grade(set, kind)
   if grade == :good { return none }
   spare = try spares_for(stock, set, kind).first()
@@ -31,15 +37,36 @@ pub fn can_mend_wall(game: Game) -> Bool { game.wall.sets().any(set => can_mend(
 // Spares may run short, so dead parts are replaced before tired ones, and earlier sets before
 // later.
 pub fn mend(edit game: Game, sets: [Int]) {
-  claim game.stock.parts == old game.stock.parts
+  claim game.is_rearranged(old game)
+  claim game.wall == old game.wall and game.stock.cabinets == old game.stock.cabinets
+
+  claim is_no_worse(game.stock, old game.stock)
+
+  // It takes no part out of any other set.
+  claim every id, place in old game.stock.places {
+    if place is :in_set(set) and not sets.has(set) { game.stock.places[id] == place }
+  }
 
   for grade in [Grade.dead, Grade.tired] {
+    invariant is_no_worse(game.stock, old game.stock)
+
     for set in sets {
+      invariant is_no_worse(game.stock, old game.stock)
+
       for kind in Kind.all {
+        invariant is_no_worse(game.stock, old game.stock)
+
         if game.stock.grade(set, kind) != grade { continue }
         if upgrade_for(game.stock, set, kind) is some(spare) { game.work(:fit(spare, set)) }
       }
     }
+  }
+}
+
+// No socket has a part of a worse grade than it had `earlier`.
+spec fn is_no_worse(stock: Stock, earlier: Stock) -> Bool {
+  every set: Int {
+    every kind: Kind { Int(stock.grade(set, kind)) <= Int(earlier.grade(set, kind)) }
   }
 }
 

@@ -59,6 +59,18 @@ pub fn Game.floor(self) -> List<Int> {
   sets
 }
 
+// Whether this differs from another game only in where things are.
+pub fn Game.is_rearranged(self, other: Game) -> Bool {
+  @stock.parts == other.stock.parts
+    and @stock.cabinets.size == other.stock.cabinets.size
+    and @wall.frame == other.wall.frame
+    and @lots == other.lots
+    and @cash == other.cash
+    and @night == other.night
+    and @finished_on == other.finished_on
+    and @seed == other.seed
+}
+
 // Work in the yard, which moves things about and costs nothing.
 pub type Job =
   | fit(part: Int, set: Int)
