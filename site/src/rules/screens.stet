@@ -49,6 +49,11 @@ pub fn Screen.is_flawless(self) -> Bool {
 
 // The signal that gets through to the screen, whichever set spoiled it.
 pub fn Screen.reception(self) -> Grade {
+  // A screen that's paid for never shows static, and one that's tipped for never shows snow.
+  claim if @is_working() { result != :dead }
+  claim if @is_flawless() { result == :good }
+  claim (result == :good) == (@snow <= 0) and (result == :dead) == (@snow >= 2)
+
   if @snow >= lost_at { :dead } else if @snow > 0 { :tired } else { :good }
 }
 
@@ -133,4 +138,63 @@ pub proof fn a_dead_or_missing_part_puts_its_screen_out(
   require 0 <= at < wall.mounts.size
   require stock.grade(wall.mounts[at].set, kind) == :dead
   claim not survey(stock, wall)[at].is_working()
+}
+
+// Whether a set's socket has a part in it that's less than `limit` percent worn.
+spec fn has_part(stock: Stock, set: Int, kind: Kind, limit: Int) -> Bool {
+  any id, part in stock.parts {
+    stock.places[id] == :in_set(set) and part.kind == kind and part.wear < limit
+  }
+}
+
+// What "working" means, said of the parts alone so that it shares no mistake with the code above.
+// The screen has four live parts, and its signal has come through no dead stage and no two tired
+// ones.
+pub spec fn works(stock: Stock, wall: Wall, at: Int) -> Bool {
+  require 0 <= at < wall.mounts.size
+
+  (every kind: Kind { has_part(stock, wall.mounts[at].set, kind, 100) })
+    and (every i in 0..=at { has_part(stock, wall.mounts[i].set, :signal, 100) })
+    and every later in 0..=at {
+      every earlier in 0..later {
+        has_part(stock, wall.mounts[earlier].set, :signal, 60)
+          or has_part(stock, wall.mounts[later].set, :signal, 60)
+      }
+    }
+}
+
+// A flawless screen has four good parts, and its signal has come only through good stages.
+pub spec fn is_perfect(stock: Stock, wall: Wall, at: Int) -> Bool {
+  require 0 <= at < wall.mounts.size
+
+  (every kind: Kind { has_part(stock, wall.mounts[at].set, kind, 60) })
+    and every i in 0..=at { has_part(stock, wall.mounts[i].set, :signal, 60) }
+}
+
+pub proof fn a_screen_is_judged_by_its_parts(stock: Stock, wall: Wall, at: Int) {
+  require 0 <= at < wall.mounts.size
+  claim survey(stock, wall)[at].is_working() == works(stock, wall, at)
+  claim survey(stock, wall)[at].is_flawless() == is_perfect(stock, wall, at)
+
+  snow_tells_the_stages(stages_of(stock, wall), at + 1)
+  prove every set: Int {
+    every kind: Kind {
+      (stock.grade(set, kind) == :good) == has_part(stock, set, kind, 60)
+        and (stock.grade(set, kind) != :dead) == has_part(stock, set, kind, 100)
+    }
+  }
+}
+
+proof fn snow_tells_the_stages(stages: [Grade], count: Int) {
+  require 0 <= count <= stages.size
+
+  spec snow = stages[..count].sum(snow_from)
+  claim snow >= 0
+  claim (snow == 0) == every i in 0..count { stages[i] == :good }
+  claim (snow < 2)
+    == ((every i in 0..count { stages[i] != :dead }) and every later in 0..count {
+      every earlier in 0..later { stages[earlier] == :good or stages[later] == :good }
+    })
+
+  if count > 0 { snow_tells_the_stages(stages, count - 1) }
 }
