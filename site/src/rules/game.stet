@@ -2,8 +2,9 @@
 import json { Json }
 import ./auction { Bid, Lot }
 import ./parts { Junk }
-import ./screens { Screen }
+import ./screens { Screen, is_perfect, works }
 import ./stock { Cabinet, Place, Stock }
+import ./stretch { Stretch, is_unbroken }
 import ./takings { Takings }
 import ./wall { Cell, Wall, next_frame }
 
@@ -47,7 +48,41 @@ pub fn Game.screens(self) -> List<Screen> { screens.survey(@stock, @wall) }
 pub fn Game.takings(self) -> Takings {
   claim result == takings.count(@wall.frame, screens.survey(@stock, @wall))
 
+  // The same, from the parts to the dollars, and in words that the code doesn't share.
+  claim @is_lit(result.stretch) and result.admission() == cells_in(result.stretch)
+  claim every other: Stretch {
+    if @is_lit(other) { cells_in(other) <= result.admission() }
+  }
+
+  claim result.tips
+    == 3 + range_list(0, @wall.mounts.size).count(at => is_perfect(@stock, @wall, at))
+  claim result.cars == @wall.frame.cars
+  claim result.total() == @wall.frame.cars * result.admission() + result.tips
+
+  prove every at in 0..@wall.mounts.size {
+    screen = screens.survey(@stock, @wall)[at]
+    screen.is_working() == works(@stock, @wall, at)
+      and screen.is_flawless() == is_perfect(@stock, @wall, at)
+  } by {
+    screens.a_screen_is_judged_by_its_parts(@stock, @wall, at)
+  }
+
   takings.count(@wall.frame, @screens())
+}
+
+// A rectangle in the frame, each of whose cells has a set that works.
+spec fn Game.is_lit(self, stretch: Stretch) -> Bool {
+  0 <= stretch.left <= stretch.right <= @wall.frame.columns
+    and 0 <= stretch.bottom <= stretch.top <= @wall.frame.rows
+    and every cell: Cell {
+      if stretch.left <= cell.column < stretch.right and stretch.bottom <= cell.row < stretch.top {
+        any at, mount in @wall.mounts { mount.cell == cell and works(@stock, @wall, at) }
+      }
+    }
+}
+
+spec fn cells_in(stretch: Stretch) -> Int {
+  (stretch.right - stretch.left) * (stretch.top - stretch.bottom)
 }
 
 pub fn Game.floor(self) -> List<Int> {

@@ -21,6 +21,8 @@ pub fn working_cells(screens: [Screen]) -> List<Cell> {
 }
 
 pub fn count(frame: Frame, screens: [Screen]) -> Takings {
+  claim is_unbroken(result.stretch, frame, working_cells(screens))
+
   // Nobody pays for a screen that doesn't work, and no larger rectangle is overlooked.
   claim every cell: Cell {
     if result.stretch.has(cell) {
