@@ -2,8 +2,8 @@
 import storage
 import extra/undo
 import ./rules/auction { Bid }
-import ./rules/chores
 import ./rules/game { Game, Job }
+import ./rules/moves { Move }
 import ./rules/report { Report }
 import ./sound
 
@@ -46,14 +46,18 @@ pub fn start_over() {
   @save.set(new_game())
 }
 
-// Saves a move, and returns whether it changed anything. If another tab has played on unheard, the
-// move was meant for a game that's gone, so it's dropped and the page catches up.
-fn make_move(change: fn(edit Game)) -> ignorable Bool {
+// Saves a move, and returns whether it changed anything.
+fn make_move(move: Move) -> ignorable Bool {
   if @is_showing { return false }
   seen = copy @game
-  var next = copy seen
-  change(edit next)
-  next != seen and @save.change(it => {
+  next = moves.after(seen, move)
+  next != seen and save_over(seen, next)
+}
+
+// If another tab has played on unheard, `next` follows from a game that's gone, so it's dropped and
+// the page catches up.
+fn save_over(seen: Game, next: Game) -> Bool {
+  @save.change(it => {
     if it != seen { return false }
     it = copy next
     true
@@ -61,37 +65,37 @@ fn make_move(change: fn(edit Game)) -> ignorable Bool {
 }
 
 // Work in the yard can be undone, back as far as the last time that money was at stake.
-fn tinker(change: fn(edit Game)) {
+fn tinker(move: Move) {
   before = copy @game
-  if not make_move(change) { return }
+  if not make_move(move) { return }
   @history.record(before)
   sound.play(:clunk)
 }
 
-pub fn work(job: Job) { tinker(it => it.work(job)) }
+pub fn work(job: Job) { tinker(:work(job)) }
 
-pub fn mend(sets: [Int]) { tinker(it => chores.mend(edit it, sets)) }
+pub fn mend(sets: [Int]) { tinker(:mend(sets)) }
 
 pub fn take_back() {
   var earlier = copy @game
-  if @history.undo(edit earlier) { make_move(it => it = copy earlier) }
+  if @history.undo(edit earlier) { make_move(:undo(earlier)) }
 }
 
 pub fn place_bid(index: Int, bid: Bid) {
-  if not make_move(it => it.bid(index, bid)) { return }
+  if not make_move(:bid(index, bid)) { return }
   @history.clear()
   sound.play(if @game.lots[index].outcome == :won { :won } else { :lost })
 }
 
 pub fn build() {
-  if not make_move(it => it.build()) { return }
+  if not make_move(:build) { return }
   @history.clear()
   sound.play(:won)
 }
 
 pub fn open_for_the_night() {
   before = copy @game
-  if not make_move(it => it.hold_show()) { return }
+  if not make_move(:show) { return }
   @history.clear()
   @last_night = Report(before, @save.value)
   @show = Show { before, opened: Clock.monotonic() }

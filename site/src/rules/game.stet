@@ -4,7 +4,7 @@ import ./auction { Bid, Lot }
 import ./parts { Junk }
 import ./screens { Screen, is_perfect, works }
 import ./stock { Cabinet, Place, Stock }
-import ./stretch { Stretch, is_unbroken }
+import ./stretch { Stretch }
 import ./takings { Takings }
 import ./wall { Cell, Wall, next_frame }
 

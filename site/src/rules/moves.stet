@@ -1,0 +1,48 @@
+// Every way in which one game can lead to another. The page saves nothing else, but for a new game.
+import ./auction { Bid }
+import ./chores
+import ./game { Game, Job }
+
+pub type Move =
+  | work(Job)
+  | mend(sets: List<Int>)
+  | undo(earlier: Game)
+  | bid(index: Int, bid: Bid)
+  | build
+  | show
+
+// A move that can't be made changes nothing.
+pub fn after(game: Game, move: Move) -> Game {
+  // No move loses a part, and only a show wears one.
+  claim every id, part in game.stock.parts {
+    result.stock.parts.get(id) == part
+      or (move == :show and result.stock.parts.get(id) == part.worn())
+  }
+
+  // Only an auction brings parts, and only a show brings cash or a new day.
+  claim move is :bid(_, _) or result.stock.parts.size == game.stock.parts.size
+  claim move == :show or (result.cash <= game.cash and result.night == game.night)
+
+  // Whatever Undo is handed, it can't refund money, reopen a lot or take back a frame.
+  claim if move is :work(_) | :mend(_) | :undo(_) {
+    result.cash == game.cash and result.lots == game.lots and result.wall.frame == game.wall.frame
+  }
+
+  var next = copy game
+  match move {
+    :work(job) => next.work(job)
+    :mend(sets) => chores.mend(edit next, sets)
+    :undo(earlier) => if earlier.is_rearranged(game) { next = copy earlier }
+    :bid(index, bid) => next.bid(index, bid)
+    :build => next.build()
+    :show => next.hold_show()
+  }
+
+  next
+}
+
+// Undo isn't too strict: it brings back the very game that a job or Mend began with.
+pub proof fn yard_work_can_be_undone(game: Game, move: Move) {
+  require move is :work(_) | :mend(_)
+  claim after(after(game, move), :undo(game)) == game
+}

@@ -1,0 +1,16 @@
+import ./fixtures { game_with, tv }
+
+test "Undo refuses a game from before a bid, a new frame or a show" {
+  var game = Game(1)
+  game.hold_show()
+  for move in [Move.bid(2, :low), :bid(2, :sure), :build, :show] {
+    later = after(game, move)
+    expect later != game and after(later, :undo(game)) == later
+  }
+}
+
+test "Undo goes back over several jobs, even if a set was stripped" {
+  game = game_with([tv(tube: 70)], floor: [tv()])
+  later = after(after(game, :work(:strip(1))), :mend([0]))
+  expect later.screens()[0].is_flawless() and after(later, :undo(game)) == game
+}
