@@ -10,10 +10,26 @@ import ./help { Help }
 import ./notices { Notices }
 import ./paint/tapes/tapes
 import ./play
+import ./rules/game { Game }
+import ./rules/moves
 import ./sound { MuteButton }
 import ./stage { Stage }
 import ./words
 import ./workshop/workshop { Workshop }
+
+// These cover every handler, including any that's added later. Two small functions in play.stet
+// write the saved game. One is given only the outcome of a move, and the other only a new game.
+claim never uses Storage.set except [play.save_over, play.save_afresh, sound.toggle_mute]
+
+claim before play.save_over(seen, next) {
+  any moves.after(game, _) returned moved { game == seen and moved == next }
+}
+
+claim before play.save_afresh(game) { Game.new returned game }
+
+// Apart from the first, a new game is begun only once the player has agreed to lose the old one.
+claim never uses play.save_afresh except [play.start_over, play.begin_if_unsaved]
+claim before play.start_over() { dialog.confirm returned true }
 
 view Page() {
   // A finger that's carrying a set mustn't scroll the page as well.

@@ -13,12 +13,13 @@ const show_length = 6s
 // plays, the page goes on drawing the game as it was `before`.
 data Show { before: Game, opened: MonotonicTime }
 
-var first_game = new_game()
+// This is played while there's no save that can be read.
+var stand_in = new_game()
 var history = undo.History<Game>.new(max_steps: 50)
 var show: Show? = none
 pub var last_night: Report? = none
 
-live save = storage.slot("tower", @first_game, on.outside_change: forget_the_past())
+live save = storage.slot("tower", @stand_in, on.outside_change: forget_the_past())
 
 pub live game = if @show is some(show) { show.before } else { @save.value }
 pub live screens = @game.screens()
@@ -30,9 +31,13 @@ pub live has_just_finished = @last_night is some(report) and @game.finished_on =
 
 fn new_game() -> Game { Game(Random.below(1_000_000_000)) }
 
+fn save_afresh(fresh: Game) { @save.set(fresh) }
+
 // Until the first game is saved, a reload would draw other lots.
-task save_the_first_game {
-  if @save.found is none and not @is_save_damaged { @save.set(@first_game) }
+task save_the_first_game { begin_if_unsaved() }
+
+fn begin_if_unsaved() {
+  if @save.found is none and not @is_save_damaged { save_afresh(new_game()) }
 }
 
 fn forget_the_past() {
@@ -43,7 +48,7 @@ fn forget_the_past() {
 pub fn start_over() {
   end_show()
   forget_the_past()
-  @save.set(new_game())
+  save_afresh(new_game())
 }
 
 // Saves a move, and returns whether it changed anything.

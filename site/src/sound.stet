@@ -38,13 +38,15 @@ fn pluck(context: AudioContext, note: F64, start: F64) {
   tone.stop(start + 0.3)
 }
 
+fn toggle_mute() { @muted.set(not @muted.value) }
+
 pub view MuteButton() {
   <button
     class="ghost icon small"
     aria-label="Mute"
     data-tip="Mute"
     aria-pressed={@muted.value}
-    on.click={@muted.set(not @muted.value)}
+    on.click={toggle_mute()}
   >
     if @muted.value { <Icon name={icons.volume_x}/> } else { <Icon name={icons.volume_2}/> }
   </button>
