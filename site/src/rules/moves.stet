@@ -13,6 +13,9 @@ pub type Move =
 
 // A move that can't be made changes nothing.
 pub fn after(game: Game, move: Move) -> Game {
+  // A move is its own rule and nothing more, so all that the rule claims holds of the saved game.
+  claim result == by_its_rule(game, move)
+
   // No move loses a part, and only a show wears one.
   claim every id, part in game.stock.parts {
     result.stock.parts.get(id) == part
@@ -45,4 +48,19 @@ pub fn after(game: Game, move: Move) -> Game {
 pub proof fn yard_work_can_be_undone(game: Game, move: Move) {
   require move is :work(_) | :mend(_)
   claim after(after(game, move), :undo(game)) == game
+}
+
+// This repeats `after` on purpose. Merged, they would let a slip in either through.
+spec fn by_its_rule(game: Game, move: Move) -> Game {
+  var next = game
+  match move {
+    :work(job) => next.work(job)
+    :mend(sets) => chores.mend(edit next, sets)
+    :undo(earlier) => if earlier.is_rearranged(game) { next = earlier }
+    :bid(index, bid) => next.bid(index, bid)
+    :build => next.build()
+    :show => next.hold_show()
+  }
+
+  next
 }
