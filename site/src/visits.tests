@@ -25,3 +25,8 @@ pub fn color_under(tab: BrowserTab, target: Str, across: F64, down: F64) -> Test
 }
 
 pub fn cash(tab: BrowserTab) -> Text { tab.texts(css("#cash b")).join("") }
+
+pub fn saved_game(tab: BrowserTab) -> Game {
+  text = tab.stored(:local, "tower") else panic("no game is saved")
+  json.try_decode<Game>(text) else panic("the saved game can't be read")
+}
