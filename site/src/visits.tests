@@ -3,8 +3,13 @@ import json
 import test_tabs { BrowserTab, TestColor, css, open_blank_tab, wait }
 import ./rules/game { Game }
 
-pub fn open_game(game: Game) -> BrowserTab {
+pub fn open_game(game: Game, is_phone: Bool = false) -> BrowserTab {
   tab = open_blank_tab()
+  if is_phone {
+    tab.add_touch_screen()
+    tab.resize(390, 800)
+  }
+
   tab.store(:local, "tower", json.encode(game))
   tab.set_frame_rate(4)
   tab.visit("/")

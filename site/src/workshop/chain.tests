@@ -35,3 +35,20 @@ test "a row can be dragged along the cable" {
   expect tab.texts(css(".link-row .name")) == ["Orbit Pop #2", "Orbit Pop #3", "Orbit Pop #1"]
   expect tab.texts(css(".reception")) == ["clean", "clean", "snowy"]
 }
+
+test "a finger drags a row along the cable" {
+  tab = open_game(game_with([tv(signal: 70), tv(), tv()]), is_phone: true)
+  tab.tap(css("#tab-cable"))
+  tab.scroll_by(css("#tab-cable"), 0, 600)
+  tab.finger_down(css("#link-0"), 80, 10)
+  wait(1s)
+  for y in [30.0, 130] {
+    tab.finger_move(css("#link-0"), 80, y)
+    wait(300ms)
+  }
+
+  tab.finger_up()
+  wait(500ms)
+  expect tab.texts(css(".link-row .name")) == ["Orbit Pop #2", "Orbit Pop #3", "Orbit Pop #1"]
+  expect tab.texts(css(".reception")) == ["clean", "clean", "snowy"]
+}
