@@ -1,11 +1,8 @@
 import test_tabs { BrowserTab, TestColor, wait }
 import ./rules/fixtures { game_with, tv }
-import ./visits { cell, color_under, open_game }
+import ./visits { brightness, cell, color_under, open_game, vividness }
 
 with test_tabs
-
-fn brightness(color: TestColor) -> Int { max(color.r, max(color.g, color.b)) }
-fn vividness(color: TestColor) -> Int { brightness(color) - min(color.r, min(color.g, color.b)) }
 
 // Five points down a screen, clear of its middle.
 fn samples(tab: BrowserTab, target: Str) -> List<TestColor> {
