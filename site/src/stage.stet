@@ -20,16 +20,11 @@ fn animate(canvas: HTMLCanvasElement) {
   var picture = Picture.new() else return
   loop {
     now = await Window.next_frame()
-    is_still = Window.matches_media("(prefers-reduced-motion: reduce)")
+    picture.is_still = Window.matches_media("(prefers-reduced-motion: reduce)")
     density = min(window.device_pixel_ratio, 2.0)
     shapes.resize(canvas, F64(canvas.client_width) * density, F64(canvas.client_height) * density)
-    scene.paint(
-      pen,
-      edit picture,
-      @shown,
-      if is_still { 1.0 } else { now / 1000.0 },
-      play.show_progress(),
-    )
+    seconds = if picture.is_still { 1.0 } else { now / 1000.0 }
+    scene.paint(pen, edit picture, @shown, seconds, play.show_progress())
   }
 }
 

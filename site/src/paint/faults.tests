@@ -90,3 +90,14 @@ test "a tired power supply flickers, and a tired coil rolls, on every tape" {
   bars = sick.filter_map(frame => frame.1.find_where(is_black))
   expect Set.of(bars).size >= 4 and not well.any(frame => frame.1.any(is_black))
 }
+
+test "with less motion, a tired coil or power supply shows on every one of 35 sets" {
+  set_time_limit(240s)
+  tab = open_tower([], :cat)
+  well = still_of(tab, [tv(); 35])
+  coils = still_of(tab, [tv(sweep: 70); 35])
+  supplies = still_of(tab, [tv(power: 70); 35])
+  sets = List.filled_by(35, set => set)
+  expect sets.filter(set => coils[set].count(is_black) <= well[set].count(is_black)) == []
+  expect sets.filter(set => light(supplies[set]) >= light(well[set]) * 4 / 5) == []
+}

@@ -7,8 +7,9 @@ import ./tapes/tapes { Tape }
 
 const noise_size = 128
 
-// `area` is the part of the scene that the picture covers.
-pub type Picture { pen: Pen, noise: HTMLCanvasElement, area: Area }
+// `area` is the part of the scene that the picture covers. It `is_still` for someone who has asked
+// for less motion.
+pub type Picture { pen: Pen, noise: HTMLCanvasElement, area: Area, pub is_still: Bool = false }
 
 pub fn Picture.new() -> Picture? {
   Picture { pen: try shapes.spare_pen(1, 1), noise: try paint_noise(), area: Area(0, 0, 1, 1) }
