@@ -6,7 +6,7 @@ import ./screens { Screen, is_perfect, works }
 import ./stock { Cabinet, Place, Stock }
 import ./stretch { Stretch }
 import ./takings { Takings }
-import ./wall { Cell, Wall, next_frame }
+import ./wall { Cell, Mount, Wall, next_frame }
 
 const starting_cash = 40
 
@@ -43,7 +43,19 @@ pub fn Game.new(seed: Int) -> Game {
   Game { stock, wall, lots: auction.lots(seed, 1, :crates), cash: starting_cash, night: 1, seed }
 }
 
-pub fn Game.screens(self) -> List<Screen> { screens.survey(@stock, @wall) }
+pub fn Game.screens(self) -> List<Screen> {
+  // The screens that the page draws are the ones that are paid for.
+  claim result.size == @wall.mounts.size
+  claim every at, screen in result {
+    Mount { set: screen.set, cell: screen.cell } == @wall.mounts[at]
+      and screen.is_working() == works(@stock, @wall, at)
+      and screen.is_flawless() == is_perfect(@stock, @wall, at)
+  } by {
+    screens.a_screen_is_judged_by_its_parts(@stock, @wall, at)
+  }
+
+  screens.survey(@stock, @wall)
+}
 
 pub fn Game.takings(self) -> Takings {
   claim result == takings.count(@wall.frame, screens.survey(@stock, @wall))
@@ -86,6 +98,10 @@ spec fn cells_in(stretch: Stretch) -> Int {
 }
 
 pub fn Game.floor(self) -> List<Int> {
+  // No set is out of reach: each one that isn't stripped or hung is listed, once.
+  claim result
+    == range_list(0, @stock.cabinets.size).filter(set => @stock.has_set(set) and not @wall.has(set))
+
   var sets = List<Int>()
   for set in 0..@stock.cabinets.size {
     if @stock.has_set(set) and not @wall.has(set) { sets.push(set) }
@@ -281,6 +297,8 @@ pub fn Game.hold_show(edit self) {
     is_on_wall = any mount in @wall.mounts { @stock.places[id] == :in_set(mount.set) }
     @stock.parts[id] == if is_on_wall { part.worn() } else { part }
   }
+
+  claim @lots == auction.lots(@seed, @night, @wall.frame)
 
   // The first show with all 35 screens finishes the game, and it then stays finished.
   spec is_first_whole = (old @finished_on) is none and (old self).takings().admission() == 35

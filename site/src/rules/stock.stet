@@ -74,6 +74,8 @@ pub fn Stock.grade(self, set: Int, kind: Kind) -> Grade {
 }
 
 pub fn Stock.ids_in(self, place: Place) -> List<Int> {
+  claim result == range_list(0, @parts.size).filter(id => @places[id] == place)
+
   var ids = List<Int>()
   for id, other in @places {
     if other == place { ids.push(id) }
