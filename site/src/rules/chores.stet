@@ -57,10 +57,18 @@ pub fn mend(edit game: Game, sets: [Int]) {
         invariant is_no_worse(game.stock, old game.stock)
 
         if game.stock.grade(set, kind) != grade { continue }
-        if upgrade_for(game.stock, set, kind) is some(spare) { game.work(:fit(spare, set)) }
+        mend_socket(edit game, set, kind)
       }
     }
   }
+}
+
+fn mend_socket(edit game: Game, set: Int, kind: Kind) {
+  claim is_no_worse(game.stock, old game.stock)
+
+  spare = upgrade_for(game.stock, set, kind) else return
+  game.work(:fit(spare, set))
+  prove game.stock.grade(set, kind) == game.stock.parts[spare].grade()
 }
 
 // No socket has a part of a worse grade than it had `earlier`.
