@@ -26,9 +26,13 @@ pub fn after(game: Game, move: Move) -> Game {
   claim move is :bid(_, _) or result.stock.parts.size == game.stock.parts.size
   claim move == :show or (result.cash <= game.cash and result.night == game.night)
 
-  // Whatever Undo is handed, it can't refund money, reopen a lot or take back a frame.
+  // Whatever Undo is handed, it can't refund money, reopen a lot, or take back a frame or the
+  // finish.
   claim if move is :work(_) | :mend(_) | :undo(_) {
-    result.cash == game.cash and result.lots == game.lots and result.wall.frame == game.wall.frame
+    result.cash == game.cash
+      and result.lots == game.lots
+      and result.wall.frame == game.wall.frame
+      and result.finished_on == game.finished_on
   }
 
   var next = copy game

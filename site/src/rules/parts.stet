@@ -79,6 +79,7 @@ pub Junk is Json
 
 pub fn Junk.part(self, kind: Kind) -> Part {
   claim result.kind == kind and result.model == @model
+  claim result.wear == [@power, @tube, @sweep, @signal][Int(kind)]
 
   wear = match kind {
     :power => @power

@@ -23,6 +23,13 @@ pub fn Frame.has(self, cell: Cell) -> Bool { 0 <= cell.column < @columns and 0 <
 
 // From the bottom row up.
 pub fn Frame.cells(self) -> List<Cell> {
+  // A set can be hung in just the cells that the page shows.
+  claim result.size == @columns * @rows
+  claim every cell in result { @has(cell) }
+  claim every cell: Cell {
+    if @has(cell) { result.get(cell.row * @columns + cell.column) == cell }
+  }
+
   List.filled_by(@columns * @rows, i => Cell { column: i % @columns, row: i / @columns })
 }
 
