@@ -27,39 +27,61 @@ A game takes about twenty nights, and is saved in the browser after every move. 
 
 The brief doesn't say what a *working* screen is. Here it has no dead or missing part, and its signal has come through no dead stage and at most one tired one, counting its own. So a tired part is worth keeping, but costs the $1 tip that each flawless screen earns.
 
+With reduced motion the picture stands still. A tired coil then shows as a black bar across its screen, and a tired power supply as a dim screen with a dark band.
+
 ## The rules, and what's proved
 
 These are proved of the code in site/src/rules, for every call that returns.
 
-**Every part is in exactly one set, drawer or scrap bin, and keeps its wear when it's moved** (stock.stet, game.stet).
-- A part in a set fits it and has its socket to itself, and that set hasn't been stripped.
-- No job in the yard, and no new frame, makes a part, loses one or changes its wear. A bid leaves the parts that you had as they were.
-- A show wears the live parts on the wall, and no others. A good part never dies without being tired first.
+**Every part is in exactly one set, drawer or scrap bin, and keeps its wear when it's moved** (stock.stet, wall.stet, game.stet).
+- A part in a set fits it, as the table above says, and has its socket to itself. That set hasn't been stripped.
+- No move loses a part. Only a won lot brings new ones, and only a show changes their wear.
+- A won lot delivers just the sets that it lists, each part with its listed wear. A bid leaves the wall, the other lots and the parts that you had as they were.
+- A job that can be done is done, and one that can't changes nothing. It moves only the parts and sets that it names, and whatever was in the socket or cell that it fills. The other sets keep their cells and their order on the cable. No live part is binned unasked.
+- Mend leaves no socket with a worse grade, and takes no part out of a set that it wasn't asked to mend.
+- A show wears the live parts on the wall at their make's rate, and no others. A good part never dies without being tired first.
 
 **A signal fault affects only its own set and those downstream** (screens.stet).
 - Whatever happens to one signal stage, every screen before it is exactly as it was.
 - A tired stage puts snow on its own screen and every later one, and a dead one puts them all out. Nothing else makes snow.
 
-**Admission is based on the largest unbroken rectangle of working screens** (stretch.stet, takings.stet, game.stet).
-- Every cell of the rectangle that's charged for has a working screen, and no such rectangle is larger. A screen with a dead or missing part never counts as working, and a flawless one always does.
-- A show adds exactly that area times the cars, plus the tips, to your cash.
+**Admission is based on the largest unbroken rectangle of working screens** (screens.stet, stretch.stet, takings.stet, game.stet).
+- On a cable of any length, a screen counts as working exactly when it meets the definition above.
+- Every cell of the rectangle that's charged for has a working screen, and no such rectangle is larger.
+- A show adds exactly that area times the cars, plus the tips, to your cash. The tips are $3, and $1 for each screen that has four good parts and only good stages before it.
 - Getting another screen to work never lowers the admission.
 
-It's also proved that cash is never negative, that every show earns something, and that a lot takes one bid and is paid for only if it's won.
+**Money and progress** (game.stet, moves.stet).
+- Cash is never negative. Only a show adds to it, and every show earns something.
+- A lot takes one bid, and is paid for only if it's won. A sure bid always wins.
+- The next frame is built whenever it's asked for and can be paid for. That costs exactly its price, and moves no set or part.
+- Undo, handed the game from before a job or Mend, brings it back exactly. Whatever it's handed, it can't change your cash, the parts that you own or their wear, the lots, the frame or the night.
+- The game is finished by the first show with all 35 screens working, and stays finished.
+
+**The page changes the saved game only by a move of the rules, by Undo or by starting over** (app.stet). This is proved of every handler, and rests on Stet's experimental model of a page.
+- Only three small functions write to the browser's storage. One is given just a game and the outcome of one move in it, one is given just a new game, and the third saves Mute.
+- Starting over comes only after you've agreed to it. A first visit is the one other way to a new game.
+
+## Where the proofs stop
+
+- The insides of those three functions are only tested, as is the check for a first visit. So it's only tested that a move isn't saved over another tab's. The browser has no lock, and two tabs that save within a few milliseconds could lose a move.
+- No claim says which move a button asks for, which earlier game Undo is handed, or what the page draws.
+- Two things are checked as the page runs. Undo is refused if its game differs in more than where things are, and a save that breaks a rule about places, cells or cash is refused when it's read. A save that's been edited within those rules is accepted.
+- The claims take the prices, the wear rates and the frames' sizes and cars from the code's own tables.
 
 ## What's only tested
 
-- Which models a part fits, that it takes two tired stages to lose the picture, and the size of the tips.
 - What's in the lots, their prices, and the odds of a low or fair bid.
-- What Mend and Hang choose, the advice, the morning's report and the finale.
+- Which spare Mend chooses, and that it fits one at all. Which cell Hang chooses, the advice, the morning's report and the finale's dialog.
 - That the tower can outgrow its wear. A simple scripted player finishes each of 20 games in 14 to 42 nights.
-- The page: its figures and lists, the pixels of each fault, dragging with a mouse, Undo, saving, two tabs, reduced motion and a phone's width.
+- The pixels of each fault on all four tapes, and that the flicker and the roll move on each.
+- The page: its figures and lists, what each control saves, dragging with a mouse or a finger, Undo, two tabs, full storage, reduced motion and a phone's width. The finger is Chromium's simulated one.
 
-The sound and dragging by touch aren't tested. The scenery, the show's animation and the last two tapes were only looked at.
+The sound isn't tested. The scenery, the show's animation and what the tapes depict were only looked at.
 
 ## The code
 
-In site/src, rules/ has no vars or views, paint/ draws the canvas, and workshop/ is the side panel. play.stet holds the saved game, and makes every move.
+In site/src, rules/ has no vars or views, paint/ draws the canvas, and workshop/ is the side panel. rules/moves.stet lists every move, and play.stet holds the saved game and makes them.
 
 The page uses Stet's look, icons, tabs, dialog, tooltips, extra/data_table, extra/undo, and extra/sortable with its dragging. It leaves out these:
 - toasts, since the morning's report should stay until the next show.
