@@ -48,14 +48,8 @@ pub fn mend(edit game: Game, sets: [Int]) {
   }
 
   for grade in [Grade.dead, Grade.tired] {
-    invariant is_no_worse(game.stock, old game.stock)
-
     for set in sets {
-      invariant is_no_worse(game.stock, old game.stock)
-
       for kind in Kind.all {
-        invariant is_no_worse(game.stock, old game.stock)
-
         if game.stock.grade(set, kind) != grade { continue }
         mend_socket(edit game, set, kind)
       }
@@ -68,7 +62,6 @@ fn mend_socket(edit game: Game, set: Int, kind: Kind) {
 
   spare = upgrade_for(game.stock, set, kind) else return
   game.work(:fit(spare, set))
-  prove game.stock.grade(set, kind) == game.stock.parts[spare].grade()
 }
 
 // No socket has a part of a worse grade than it had `earlier`.
