@@ -30,7 +30,10 @@ pub fn color_under(tab: BrowserTab, target: Str, across: F64, down: F64) -> Test
 }
 
 pub fn brightness(color: TestColor) -> Int { max(color.r, max(color.g, color.b)) }
-pub fn vividness(color: TestColor) -> Int { brightness(color) - min(color.r, min(color.g, color.b)) }
+
+pub fn vividness(color: TestColor) -> Int {
+  brightness(color) - min(color.r, min(color.g, color.b))
+}
 
 pub fn cash(tab: BrowserTab) -> Text { tab.texts(css("#cash b")).join("") }
 
