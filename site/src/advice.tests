@@ -22,3 +22,10 @@ test "weak signal stages are pointed out until they're all at the end" {
 
 expect next_step(game_with([tv(); 6], cash: 50)).starts_with("The frame is full")
 expect next_step(game_with([tv(); 6], cash: 49)).starts_with("Cars pay")
+
+test "a tired stage isn't sent behind a dead one, and a dead one before it is pointed out" {
+  working = game_with([tv(signal: 70), tv(), tv(signal: 100)])
+  expect not next_step(working).contains("to the end")
+  spoiled = game_with([tv(), tv(signal: 100), tv(signal: 70)])
+  expect next_step(spoiled).starts_with("Orbit Pop #2 spoils")
+}
