@@ -12,7 +12,7 @@ It's written in Stet, whose pages are experimental. It has only been tried in Ch
 
 1. **Auction.** Place one sealed bid on any of the morning's three lots.
 2. **Bench.** Strip some sets to mend others, and hang them. Click a set to open it, or drag it to another cell.
-3. **Cable.** One cable runs through every set. Move the weak signal stages to its end.
+3. **Cable.** One cable runs through every set. Put the good signal stages first, then the tired ones, and then the dead.
 4. **Open for the night.** Cars pay for the screens inside the string of bulbs, and then the parts on the wall wear.
 5. **Build** a bigger frame, which brings more cars, larger lots and a new tape.
 

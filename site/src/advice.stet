@@ -2,6 +2,7 @@
 import ./rules/chores
 import ./rules/game { Game }
 import ./rules/screens { Screen }
+import ./rules/stock { Stock }
 import ./words
 
 pub fn next_step(game: Game) -> Text {
@@ -11,10 +12,7 @@ pub fn next_step(game: Game) -> Text {
     return "You have spares that would help. Press Mend the wall."
   }
 
-  if spoiler(chain) is some(set) {
-    return "{words.set_name(game.stock, set)} spoils the sets after it. Send it to the end of the cable."
-  }
-
+  if rewiring(game.stock, chain) is some(advice) { return advice }
   if is_full and game.can_build() { return "The frame is full, and you can afford a bigger one." }
   if not game.floor().is_empty() {
     return "Sets are waiting at the bench. Strip the worst for parts, then mend and hang the rest."
@@ -31,10 +29,22 @@ pub fn next_step(game: Game) -> Text {
   "Cars pay for the screens inside the string of bulbs. Open for the night when you're ready."
 }
 
-// The first set whose weak signal stage comes before a good one.
-fn spoiler(chain: [Screen]) -> Int? {
-  last_good = try chain.find_last_where(screen => screen.grades.signal == :good)
-  chain[..last_good].first_where(screen => screen.grades.signal != :good)?.set
+// Moves the last set whose signal stage comes before a better one. It passes only better stages,
+// since behind one that's as weak, it could lose its own picture.
+fn rewiring(stock: Stock, chain: [Screen]) -> Text? {
+  for at in reverse 0..chain.size {
+    stage = chain[at].grades.signal
+    better = chain[at + 1..].last_where(later => later.grades.signal.beats(stage)) else continue
+    remedy = if better == chain[chain.size - 1] {
+      "Send it to the end of the cable."
+    } else {
+      "Move it down the cable, to just after {words.set_name(stock, better.set)}."
+    }
+
+    return "{words.set_name(stock, chain[at].set)} spoils the sets after it. {remedy}"
+  }
+
+  none
 }
 
 fn is_yet_to_bid(game: Game) -> Bool {

@@ -13,10 +13,12 @@ test "a new player is sent to the auction, and then to the bench" {
 
 test "weak signal stages are pointed out until they're all at the end" {
   var game = game_with([tv(signal: 70), tv(signal: 70), tv()])
-  expect next_step(game).starts_with("Orbit Pop #1 spoils")
-  game.work(:splice(0, 2))
-  expect next_step(game).starts_with("Orbit Pop #2 spoils")
+  expect next_step(game)
+    == "Orbit Pop #2 spoils the sets after it. Send it to the end of the cable."
   game.work(:splice(1, 2))
+  expect next_step(game)
+    == "Orbit Pop #1 spoils the sets after it. Move it down the cable, to just after Orbit Pop #3."
+  game.work(:splice(0, 1))
   expect next_step(game).starts_with("Cars pay")
   game.work(:strip(2))
   expect next_step(game).starts_with("You have spares")
@@ -39,7 +41,8 @@ fn splice_advised(game: Game) -> Job? {
   set = sets.first_where(other => subject == words.set_name(game.stock, other))
     else panic("the advice names a set on the wall")
   if order.ends_with("to the end of the cable.") { return :splice(set, sets.size - 1) }
-  panic("the advice says where to move it")
+  position = sets.find_where(other => order.ends_with("after {words.set_name(game.stock, other)}."))
+  :splice(set, position else panic("the advice says where to move it"))
 }
 
 fn cabled(stages: [Grade]) -> Game {
