@@ -69,6 +69,20 @@ test "Undo goes back one job at a time, and saves each step" {
   expect saved_game(tab) == start and tab.is_disabled("Undo")
 }
 
+test "Undo brings back a set that was stripped fifty jobs ago" {
+  set_time_limit(240s)
+  start = game_with([tv()], floor: [tv()])
+  tab = open_game(start)
+  tab.click(css("#tab-bench"))
+  tab.click("Strip for parts")
+  tab.click(cell(0, 0))
+  for job in 1..=50 { tab.click(cell(job % 2, 0)) }
+  for _ in 1..=50 { tab.click("Undo") }
+  expect not tab.is_disabled("Undo")
+  tab.click("Undo")
+  expect saved_game(tab) == start
+}
+
 test "Undo doesn't erase work that another tab did unheard" {
   tab = open_game(game_with([tv()], floor: [tv(), tv(), tv()]))
   tab.click(css("#tab-bench"))
