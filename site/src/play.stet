@@ -15,7 +15,7 @@ data Show { before: Game, opened: MonotonicTime }
 
 // This is played while there's no save that can be read.
 var stand_in = new_game()
-var history = undo.History<Game>.new(max_steps: 50)
+var history = new_history<Game>()
 var show: Show? = none
 pub var last_night: Report? = none
 
@@ -30,6 +30,8 @@ pub live is_save_damaged = @save.is_unreadable
 pub live has_just_finished = @last_night is some(report) and @game.finished_on == report.night
 
 fn new_game() -> Game { Game(Random.below(1_000_000_000)) }
+
+fn new_history<T>() -> undo.History<T> { undo.History<T>.new(max_steps: 50) }
 
 fn save_afresh(fresh: Game) { @save.set(fresh) }
 
