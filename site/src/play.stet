@@ -31,7 +31,8 @@ pub live has_just_finished = @last_night is some(report) and @game.finished_on =
 
 fn new_game() -> Game { Game(Random.below(1_000_000_000)) }
 
-fn new_history<T>() -> undo.History<T> { undo.History<T>.new(max_steps: 50) }
+// It needs no limit, since each step takes a press, and every show clears it.
+fn new_history<T>() -> undo.History<T> { undo.History<T>.new(max_steps: Size.largest()) }
 
 fn save_afresh(fresh: Game) { @save.set(fresh) }
 
