@@ -48,6 +48,14 @@ test "the finale comes once, after the first show with all 35 screens" {
   expect not tab.is_visible("Keep it running") and cash(tab) == "$636"
 }
 
+test "a reload during the finishing show doesn't lose the finale" {
+  set_time_limit(120s)
+  tab = open_game(game_with([tv(); 35], frame: :tower))
+  tab.click("Open for the night")
+  tab.reload()
+  expect tab.has_text(css("body"), "On night 1, all 35 screens showed one picture.")
+}
+
 test "a damaged save gives way to a new game, and the page says so" {
   tab = open_blank_tab()
   tab.store(:local, "tower", "static")
