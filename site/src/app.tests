@@ -1,7 +1,8 @@
-import test_tabs { css, open_blank_tab, open_tab }
+import json
+import test_tabs { css, open_blank_tab, open_tab, wait }
 import ./rules/fixtures { game_with, tv }
 import ./rules/game { Game }
-import ./visits { cash, cell, open_game }
+import ./visits { cash, cell, open_game, saved_game }
 
 with test_tabs
 
@@ -54,6 +55,40 @@ test "a reload during the finishing show doesn't lose the finale" {
   tab.click("Open for the night")
   tab.reload()
   expect tab.has_text(css("body"), "On night 1, all 35 screens showed one picture.")
+}
+
+type Interruption = waited_out | reopened | other_tab_works | other_tab_watches
+
+test "the finale is there on the morning after the finish, however that's reached, and not later" {
+  set_time_limit(240s)
+  var tab = open_game(game_with([tv(); 35], frame: :tower))
+  interruption = each(Interruption.all)
+  watcher = if interruption == :other_tab_watches { open_tab("/") } else { tab }
+  watcher.set_frame_rate(1)
+  tab.set_frame_rate(1)
+  tab.click("Open for the night")
+  expect not tab.is_visible("Keep it running")
+  match interruption {
+    :waited_out => wait(6s)
+    :reopened => {
+      tab.close()
+      tab = open_tab("/")
+    }
+    :other_tab_works => {
+      tab.store(:local, "tower", json.encode(moves.after(saved_game(tab), :work(:splice(0, 1)))))
+      wait(6s)
+    }
+    :other_tab_watches => {
+      tab.close()
+      tab = watcher
+    }
+  }
+
+  expect tab.is_visible("Keep it running")
+  tab.click("Keep it running")
+  tab.click("Open for the night")
+  tab.reload()
+  expect tab.is_visible("Night 3") and not tab.is_visible("Keep it running")
 }
 
 test "a damaged save gives way to a new game, and the page says so" {
