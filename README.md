@@ -16,7 +16,7 @@ It's written in Stet, whose pages are experimental. It has only been tried in Ch
 4. **Open for the night.** Cars pay for the screens inside the string of bulbs, and then the parts on the wall wear.
 5. **Build** a bigger frame, which brings more cars, larger lots and a new tape.
 
-A game takes about twenty nights, and is saved in the browser after every move. Undo goes back as far as the last bid, new frame or show, but not past a reload or a move in another tab.
+A game takes about twenty nights, and is saved in the browser after every move. Undo goes back as far as the last bid, new frame or show, but not past a reload or a move in another tab. The finale is shown on the morning after the tower is first lit, and again if the page is reloaded before the next show.
 
 | Part | Fits | Tired, from 60% worn | Dead or missing |
 |-|-|-|-|

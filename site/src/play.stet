@@ -27,7 +27,7 @@ pub live tonight = @game.takings()
 pub live can_undo = @history.can_undo()
 pub live is_showing = @show is not none
 pub live is_save_damaged = @save.is_unreadable
-pub live has_just_finished = @last_night is some(report) and @game.finished_on == report.night
+pub live has_just_finished = @game.finished_on == @game.night - 1
 
 fn new_game() -> Game { Game(Random.below(1_000_000_000)) }
 
