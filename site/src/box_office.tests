@@ -56,6 +56,16 @@ test "a larger frame costs what it says, and brings more cells, more cars and a 
   expect color_under(tab, cell(0, 0), 0.14, 0.25).g > 150
 }
 
+test "the keyboard can find out what a frame brings before it's affordable, and can't build it" {
+  tab = open_game(game_with([tv()], cash: 49))
+  tab.focus("Open for the night")
+  tab.press("shift+tab")
+  wait(1s)
+  expect tab.is_visible("Pallet rack: draws 5 cars a night, and comes with a new tape")
+  tab.press("enter")
+  expect cash(tab) == "$49" and tab.count(css(".cell")) == 6
+}
+
 test "a double click builds one frame" {
   tab = open_game(game_with([tv()], cash: 500))
   tab.double_click("Build 4 × 3 for $50")
