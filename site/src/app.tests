@@ -116,6 +116,16 @@ test "every pane fits a phone, and the notices keep clear of the wall" {
   }
 }
 
+// With no cash and no spares, every control that can be unavailable is.
+test "every button that has a tooltip can take the focus, in every pane" {
+  tab = open_game(game_with([tv(); 6], floor: [tv()], lots: Game(1).lots))
+  for pane in attention.Pane.all {
+    tab.click(css("#tab-{pane.name}"))
+    expect tab.count(css("button[data-tip]")) > 0
+    expect tab.texts(css("button[data-tip]:disabled")) == []
+  }
+}
+
 test "random presses never break the page" {
   set_time_limit(240s)
   tab = open_game(Game(3))
