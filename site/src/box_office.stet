@@ -23,9 +23,10 @@ pub view BoxOffice() {
   </section>
 }
 
+// `disabled` would hide the tooltip from the keyboard. A move that can't be made changes nothing.
 view BuildButton(frame: Frame) {
   <button
-    disabled={play.is_showing or not play.game.can_build()}
+    aria-disabled={play.is_showing or not play.game.can_build()}
     data-tip="{frame.title}: draws {frame.cars} cars a night, and comes with a new tape"
     on.click={play.build()}
   >

@@ -66,6 +66,16 @@ test "the keyboard can find out what a frame brings before it's affordable, and 
   expect cash(tab) == "$49" and tab.count(css(".cell")) == 6
 }
 
+test "a frame can't be built during a show" {
+  tab = open_game(game_with([tv()], cash: 50))
+  tab.click("Open for the night")
+  expect tab.is_disabled("Build 4 × 3 for $50")
+  tab.focus("Build 4 × 3 for $50")
+  tab.press("enter")
+  tab.click("Skip to morning")
+  expect cash(tab) == "$58" and tab.count(css(".cell")) == 6
+}
+
 test "a double click builds one frame" {
   tab = open_game(game_with([tv()], cash: 500))
   tab.double_click("Build 4 × 3 for $50")

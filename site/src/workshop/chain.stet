@@ -42,7 +42,7 @@ view Link(screen: Screen) {
       class="ghost icon small"
       aria-label="Send {name} to the end"
       data-tip="Send to the end"
-      disabled={position == @last}
+      aria-disabled={position == @last}
       on.click={play.work(:splice(screen.set, @last))}
     >
       <Icon name={icons.arrow_down_to_line}/>

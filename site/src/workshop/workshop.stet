@@ -48,7 +48,7 @@ pub view Workshop() {
 view Tools() {
   <div class="tools">
     <button
-      disabled={not chores.can_mend_wall(play.game)}
+      aria-disabled={not chores.can_mend_wall(play.game)}
       data-tip="Fit the best spares to every set on the wall"
       on.click={play.mend(play.game.wall.sets())}
     >
