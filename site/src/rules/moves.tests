@@ -1,3 +1,4 @@
+import json
 import ./fixtures { game_with, tv }
 
 test "Undo refuses a game from before a bid, a new frame or a show" {
@@ -13,4 +14,11 @@ test "Undo goes back over several jobs, even if a set was stripped" {
   game = game_with([tv(tube: 70)], floor: [tv()])
   later = after(after(game, :work(:strip(1))), :mend([0]))
   expect later.screens()[0].is_flawless() and after(later, :undo(game)) == game
+}
+
+test "Undo refuses a game in which a set is of another model" {
+  game = after(game_with([tv(model: :pop)]), :work(:put_away(1)))
+  other = json.decode<Game>(json.encode(game).replace(`[{"model":"pop"`, `[{"model":"comet"`))
+  expect other.stock.cabinets[0].model == :comet
+  expect after(game, :undo(other)) == game
 }
