@@ -112,6 +112,11 @@ pub fn Game.floor(self) -> List<Int> {
 
 // Whether this differs from another game only in where things are.
 pub fn Game.is_rearranged(self, other: Game) -> Bool {
+  // This covers the seed, and any field that's added later.
+  claim if result {
+    other == Game { ..self, stock: other.stock, wall: other.wall }
+  }
+
   @stock.parts == other.stock.parts
     and @stock.cabinets.size == other.stock.cabinets.size
     and @wall.frame == other.wall.frame

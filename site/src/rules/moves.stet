@@ -22,6 +22,13 @@ pub fn after(game: Game, move: Move) -> Game {
       or (move == :show and result.stock.parts.get(id) == part.worn())
   }
 
+  // No move turns a set into another model, and only an auction brings sets.
+  claim every set, cabinet in game.stock.cabinets {
+    result.stock.cabinets.get(set)?.model == cabinet.model
+  }
+
+  claim move is :bid(_, _) or result.stock.cabinets.size == game.stock.cabinets.size
+
   // Only an auction brings parts, and only a show brings cash or a new day.
   claim move is :bid(_, _) or result.stock.parts.size == game.stock.parts.size
   claim move == :show or (result.cash <= game.cash and result.night == game.night)
