@@ -55,7 +55,7 @@ These are proved of the code in site/src/rules, for every call that returns.
 - Cash is never negative. Only a show adds to it, and every show earns something.
 - A lot takes one bid, and is paid for only if it's won. A sure bid always wins.
 - The next frame is built whenever it's asked for and can be paid for. That costs exactly its price, and moves no set or part.
-- Undo, handed the game from before a job or Mend, brings it back exactly. Whatever it's handed, it can't change your cash, the parts that you own or their wear, the lots, the frame or the night.
+- Undo, handed the game from before a job or Mend, brings it back exactly. Whatever it's handed, it can't change your cash, the sets and parts that you've bought or their wear, the lots, the frame or the night.
 - The game is finished by the first show with all 35 screens working, and stays finished.
 
 **The page changes the saved game only by a move of the rules, by Undo or by starting over** (app.stet). This is proved of every handler, and rests on Stet's experimental model of a page.

@@ -118,7 +118,7 @@ pub fn Game.is_rearranged(self, other: Game) -> Bool {
   }
 
   @stock.parts == other.stock.parts
-    and @stock.cabinets.size == other.stock.cabinets.size
+    and @stock.models() == other.stock.models()
     and @wall.frame == other.wall.frame
     and @lots == other.lots
     and @cash == other.cash

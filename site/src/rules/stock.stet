@@ -43,6 +43,9 @@ pub fn Stock.has_set(self, set: Int) -> Bool {
   0 <= set < @cabinets.size and not @cabinets[set].is_stripped
 }
 
+// The model of each set, stripped or not.
+pub fn Stock.models(self) -> List<Model> { @cabinets.map(cabinet => cabinet.model) }
+
 // The id of the part in one of a set's sockets, or none if that's empty.
 pub fn Stock.fitted(self, set: Int, kind: Kind) -> Int? {
   claim if result is some(id) { @holds(set, kind, id) }
