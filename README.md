@@ -38,7 +38,7 @@ These are proved of the code in site/src/rules, for every call that returns.
 - No move loses a part. Only a won lot brings new ones, and only a show changes their wear.
 - A won lot delivers just the sets that it lists, each part with its listed wear. A bid leaves the wall, the other lots and the parts that you had as they were.
 - A job that can be done is done, and one that can't changes nothing. It moves only the parts and sets that it names, and whatever was in the socket or cell that it fills. The other sets keep their cells and their order on the cable. No live part is binned unasked.
-- Mend leaves no socket with a worse grade, and takes no part out of a set that it wasn't asked to mend.
+- Mend leaves no socket with a worse grade, and neither takes from nor fits to a set that it wasn't asked to mend. It bins no live part, and takes none out of the bin.
 - A show wears the live parts on the wall at their make's rate, and no others. A good part never dies without being tired first.
 
 **A signal fault affects only its own set and those downstream** (screens.stet).
@@ -72,7 +72,9 @@ These are proved of the code in site/src/rules, for every call that returns.
 ## What's only tested
 
 - What's in the lots, their prices, and the odds of a low or fair bid.
-- Which spare Mend chooses, and that it fits one at all. Which cell Hang chooses, the advice, the morning's report and the finale's dialog.
+- Which spare Mend chooses. On generated walls, it leaves no spare that would help, and never lowers the takings.
+- The advice. On generated cables, following it never worsens a screen, and ends at the best order.
+- Which cell Hang chooses, how far back Undo reaches, the morning's report and the finale's dialog.
 - That the tower can outgrow its wear. A simple scripted player finishes each of 20 games in 14 to 42 nights.
 - The pixels of each fault on all four tapes, and that the flicker and the roll move on each.
 - The page: its figures and lists, what each control saves, dragging with a mouse or a finger, Undo, two tabs, full storage, reduced motion and a phone's width. The finger is Chromium's simulated one.

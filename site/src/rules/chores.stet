@@ -47,6 +47,17 @@ pub fn mend(edit game: Game, sets: [Int]) {
     if place is :in_set(set) and not sets.has(set) { game.stock.places[id] == place }
   }
 
+  // It bins no live part, takes none out of the bin, and spends no spare on any other set.
+  claim every id, was in old game.stock.places {
+    now = game.stock.places[id]
+    now == was
+      or (was != :scrap_bin and match now {
+        :in_set(set) => sets.has(set)
+        :drawer => true
+        :scrap_bin => game.stock.parts[id].wear == 100
+      })
+  }
+
   for grade in [Grade.dead, Grade.tired] {
     for set in sets {
       for kind in Kind.all {
