@@ -52,6 +52,24 @@ test "a save that puts two parts in one socket isn't read" {
   expect json.try_decode<Game>(saved.replace(`"kind":"tube"`, `"kind":"power"`)) is none
 }
 
+test "a save that breaks any other rule about places, cells or cash isn't read" {
+  (sound, broken) = each(
+    (`"cash":40`, `"cash":-1`),
+    (`"wear":64`, `"wear":101`),
+    (`"column":1`, `"column":0`),
+    (`"column":1`, `"column":3`),
+    (`"set":1`, `"set":0`),
+    (`"set":1`, `"set":2`),
+    (`"is_stripped":false`, `"is_stripped":true`),
+    (`"kind":"tube","model":"regent"`, `"kind":"tube","model":"parlor"`),
+    (`"places":[`, `"places":["drawer",`),
+  )
+
+  saved = json.encode(Game(1))
+  expect saved.contains(sound)
+  expect json.try_decode<Game>(saved.replace(sound, broken)) is none
+}
+
 test "the game is finished by the whole tower, and not by 34 screens or a smaller frame" {
   var sets = List.filled(35, tv())
   sets[34].signal = 100
