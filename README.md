@@ -16,7 +16,9 @@ It's written in Stet, whose pages are experimental. It has only been tried in Ch
 4. **Open for the night.** Cars pay for the screens inside the string of bulbs, and then the parts on the wall wear.
 5. **Build** a bigger frame, which brings more cars, larger lots and a new tape.
 
-A game takes about twenty nights, and is saved in the browser after every move. Undo goes back as far as the last bid, new frame or show, but not past a reload or a move in another tab. The finale is shown on the morning after the tower is first lit, and again if the page is reloaded before the next show.
+A game takes about twenty nights, and is saved in the browser after every move. Undo goes back as far as the last bid, new frame or show, but not past a reload or a move in another tab.
+
+The finale is shown on the morning after the tower is first lit, and again if the page is reloaded before the next show.
 
 | Part | Fits | Tired, from 60% worn | Dead or missing |
 |-|-|-|-|
@@ -27,7 +29,7 @@ A game takes about twenty nights, and is saved in the browser after every move. 
 
 The brief doesn't say what a *working* screen is. Here it has no dead or missing part, and its signal has come through no dead stage and at most one tired one, counting its own. So a tired part is worth keeping, but costs the $1 tip that each flawless screen earns.
 
-With reduced motion the picture stands still. A tired coil then shows as a black bar across its screen, and a tired power supply as a dim screen with a dark band.
+With reduced motion the picture stands still, though a show's cars, coins and fireworks move. A tired coil then shows as a black bar across its screen, and a tired power supply as a dim screen with a dark band.
 
 ## The rules, and what's proved
 
@@ -64,9 +66,9 @@ These are proved of the code in site/src/rules, for every call that returns.
 
 ## Where the proofs stop
 
-- The insides of those three functions are only tested, as is the check for a first visit. So it's only tested that a move isn't saved over another tab's. The browser has no lock, and two tabs that save within a few milliseconds could lose a move.
+- The insides of those three functions are only tested, as is the check for a first visit. So it's only tested that a move isn't saved over another tab's. The browser has no lock, so if two tabs save at nearly the same moment, one move is dropped, and both go on from the other. In Chromium that happens at gaps of up to about 50 ms.
 - No claim says which move a button asks for, which earlier game Undo is handed, or what the page draws.
-- Two things are checked as the page runs. Undo is refused if its game differs in more than where things are, and a save that breaks a rule about places, cells or cash is refused when it's read. A save that's been edited within those rules is accepted.
+- Two things are checked as the page runs. Undo is refused if its game differs in more than where things are, and a save that breaks a rule about places, cells or cash is refused when it's read. A save that's been edited within those rules is accepted, even if its night or cash is so large that no show can be added to it.
 - The claims take the prices, the wear rates and the frames' sizes and cars from the code's own tables.
 
 ## What's only tested
@@ -77,9 +79,9 @@ These are proved of the code in site/src/rules, for every call that returns.
 - Which cell Hang chooses, how far back Undo reaches, the morning's report and the finale's dialog.
 - That the tower can outgrow its wear. A simple scripted player finishes each of 20 games in 14 to 42 nights.
 - The pixels of each fault on all four tapes, and that the flicker and the roll move on each.
-- The page: its figures and lists, what each control saves, dragging with a mouse or a finger, Undo, two tabs, full storage, reduced motion and a phone's width. The finger is Chromium's simulated one.
+- The page: its figures and lists, what each control saves, dragging with a mouse or a finger, Undo, two tabs, full storage, reduced motion, the buttons' tooltips by keyboard, and a phone's width. The finger is Chromium's simulated one.
 
-The sound isn't tested. The scenery, the show's animation and what the tapes depict were only looked at.
+The sound has no test. Its notes and Mute were checked once in Chromium, by watching the browser's audio calls. The scenery, the show's animation and what the tapes depict were only looked at.
 
 ## The code
 
