@@ -87,6 +87,7 @@ test "the finale is there on the morning after the finish, however that's reache
   expect tab.is_visible("Keep it running")
   tab.click("Keep it running")
   tab.click("Open for the night")
+  expect not tab.is_visible("Keep it running")
   tab.reload()
   expect tab.is_visible("Night 3") and not tab.is_visible("Keep it running")
 }
