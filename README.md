@@ -29,7 +29,9 @@ The finale is shown on the morning after the tower is first lit, and again if th
 
 The brief doesn't say what a *working* screen is. Here it has no dead or missing part, and its signal has come through no dead stage and at most one tired one, counting its own. So a tired part is worth keeping, but costs the $1 tip that each flawless screen earns.
 
-With reduced motion the picture stands still, though a show's cars, coins and fireworks move. A tired coil then shows as a black bar across its screen, and a tired power supply as a dim screen with a dark band.
+With reduced motion, nothing on the canvas moves by itself. A tired coil then shows as a black bar across its screen, and a tired power supply as a dim screen with a dark band. A show is one still scene: the sky is dark, every car is parked with its fare or "Boo!" over it, and fireworks hang in the sky if the whole frame is lit. The setting takes effect at once, and never changes a show's length, its sound, or what it earns or wears.
+
+While Mute is on, the game starts no sound.
 
 ## The rules, and what's proved
 
