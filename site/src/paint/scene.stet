@@ -15,6 +15,10 @@ import ./shapes { Pen }
 import ./tapes/tapes { Tape }
 import ./visitors
 
+// With less motion, a show is held at this point, when the sky is dark, every car has parked and
+// several fireworks are open.
+const still_progress = 0.5
+
 // The screens and takings follow from the game. They're here so that they aren't worked out for
 // every frame.
 pub data Scene {
@@ -25,8 +29,9 @@ pub data Scene {
   shows_cable: Bool,
 }
 
-// `show` is how much of the show has played, if one is on.
-pub fn paint(pen: Pen, edit picture: Picture, scene: Scene, seconds: F64, show: F64?) {
+// `played` is how much of the show has played, if one is on.
+pub fn paint(pen: Pen, edit picture: Picture, scene: Scene, seconds: F64, played: F64?) {
+  show = played.map(progress => if picture.is_still { still_progress } else { progress })
   built = scene.game.wall.frame
   seen = aim(pen, layout.shot(built))
   darkness = show.map(progress => min(8 * min(progress, 1 - progress), 1.0)) else 0.0
@@ -38,16 +43,18 @@ pub fn paint(pen: Pen, edit picture: Picture, scene: Scene, seconds: F64, show: 
   paint_yard(pen, scene, seconds)
   paint_wall(pen, edit picture, scene, F64(pen.canvas.width) / seen.width, seconds)
   if show is some(progress) {
-    paint_show(pen, scene, progress)
+    paint_show(pen, scene, progress, picture.is_still)
   } else {
     visitors.passing_car(pen, seen, seconds)
   }
 }
 
-fn paint_show(pen: Pen, scene: Scene, progress: F64) {
+fn paint_show(pen: Pen, scene: Scene, progress: F64, is_still: Bool) {
   area = layout.wall_area(scene.game.wall.frame)
-  visitors.audience(pen, area, scene.takings.cars, scene.takings.admission(), progress)
-  visitors.tossed_coins(pen, area, scene.takings.tips, progress)
+  visitors.audience(pen, area, scene.takings.cars, scene.takings.admission(), progress, is_still)
+  if not is_still {
+    visitors.tossed_coins(pen, area, scene.takings.tips, progress)
+  }
 }
 
 fn paint_yard(pen: Pen, scene: Scene, seconds: F64) {

@@ -6,6 +6,9 @@ import ./shapes { Pen, at, box, disc, glow, label, oval, polygon, scatter, wave 
 
 const paints: List<Text> = ["#3f8f8c", "#b9493f", "#d2a94e", "#5a6fb5", "#cfc5b4", "#a05a92"]
 
+// At this age a fare has risen clear of its car, and hasn't begun to fade.
+const still_fare_age = 0.25
+
 pub fn passing_car(pen: Pen, seen: Area, seconds: F64) {
   trip = seconds / 9
   x = seen.x - 200 + trip.floor_mod(1) * 2 * (seen.width + 400)
@@ -26,15 +29,15 @@ pub fn passing_car(pen: Pen, seen: Area, seconds: F64) {
 }
 
 // The cars pull in one by one, and each pays as it parks. `progress` runs from 0 to 1 over the
-// show.
-pub fn audience(pen: Pen, sets: Area, cars: Int, admission: Int, progress: F64) {
+// show. No moment of it has all the fares in plain sight, so a still scene gives them one age.
+pub fn audience(pen: Pen, sets: Area, cars: Int, admission: Int, progress: F64, is_still: Bool) {
   for i in 0..cars {
     since_arrival = progress - 0.04 - 0.36 * F64(i * 7 % cars) / F64(cars)
     parked = eased(since_arrival / 0.12) - eased((progress - 0.88) / 0.12)
     x = ((F64(i) + 0.5) / F64(cars) - 0.5) * (sets.width + 70)
     at(pen, x, 240 - parked * (128 + 10 * F64(i % 2)), () => {
       parked_car(pen, paints[i % paints.size], wave(progress * 6 + scatter(i, 1)))
-      fare(pen, admission, (since_arrival - 0.12) / 0.3)
+      fare(pen, admission, if is_still { still_fare_age } else { (since_arrival - 0.12) / 0.3 })
     })
   }
 }

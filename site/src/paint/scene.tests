@@ -1,0 +1,188 @@
+// What a show looks like, read back from the canvas's pixels.
+import test_tabs { BrowserTab, TestColor, css, wait }
+import ../rules/fixtures { game_with, tv }
+import ../rules/moves
+import ../rules/wall { Frame }
+import ../visits { brightness, cash, open_game, saved_game, vividness }
+
+with test_tabs
+
+const tail_light = TestColor { r: 255, g: 122, b: 107, a: 255 }
+const fare_ink = TestColor { r: 255, g: 224, b: 138, a: 255 }
+const coin = TestColor { r: 255, g: 207, b: 77, a: 255 }
+
+// A tab, and the frame that sets the scale of its scene.
+data Visit { tab: BrowserTab, built: Frame }
+
+fn visit(game: Game, is_still: Bool) -> Visit {
+  tab = open_game(game)
+  tab.set_reduced_motion(is_still)
+  Visit { tab, built: game.wall.frame }
+}
+
+fn open_show(game: Game, is_still: Bool) -> Visit {
+  show = visit(game, is_still)
+  show.tab.click("Open for the night")
+  show
+}
+
+// The colors at every `step` across an area of the scene, row by row.
+fn Visit.colors(self, area: Area, step: F64) -> List<TestColor> {
+  (canvas, shot) = (@tab.bounding_box(css("#roadside")), layout.shot(@built))
+  scale = min(canvas.width / shot.width, canvas.height / shot.height)
+  columns = (area.width / step).ceil().to_int_clamped()
+  rows = (area.height / step).ceil().to_int_clamped()
+  List.filled_by(columns * rows, i => {
+    (x, y) = (area.x + step * F64(i % columns), area.y + step * F64(i / columns))
+    @tab.color_at(
+      css("#roadside"),
+      canvas.width / 2 + scale * x,
+      canvas.height + scale * (y - shot.bottom()),
+    )
+  })
+}
+
+fn Visit.whole_scene(self) -> List<TestColor> {
+  shot = layout.shot(@built)
+  @colors(shot.grown(-2), shot.width / 45)
+}
+
+fn Visit.is_dark(self) -> Bool {
+  @colors(Area(layout.wall_area(@built).x - 110, -80, 1, 1), 1).all(sky => brightness(sky) < 70)
+}
+
+// The sign's neon is on the right, so this looks in the sky on the left.
+fn Visit.has_fireworks(self) -> Bool {
+  area = layout.wall_area(@built)
+  sky = @colors(Area(area.x - 120, area.y - 50, 105, area.height * 0.55), 5)
+  sky.any(color => brightness(color) > 200 and vividness(color) > 90)
+}
+
+// Coins rise from among the cars, and a coin is wider than these steps.
+fn Visit.has_flying_coins(self) -> Bool {
+  area = layout.wall_area(@built)
+  @colors(Area(area.x, 10, area.width, 65), 5).has(coin)
+}
+
+// Where each parked car's left tail light begins. The cars park in two rows.
+fn Visit.parked_cars(self) -> List<(F64, F64)> {
+  area = layout.wall_area(@built).grown(40)
+  var cars = List<(F64, F64)>()
+  for y in [94.0, 84] {
+    row = @colors(Area(area.x, y, area.width, 1), 3)
+    var lights = 0
+    for i in 1..row.size {
+      if row[i] != tail_light or row[i - 1] == tail_light { continue }
+      if lights % 2 == 0 { cars.push((area.x + 3 * F64(i), y)) }
+      lights += 1
+    }
+  }
+
+  cars
+}
+
+// The shape of the writing over each parked car.
+fn Visit.fares(self) -> List<List<Bool>> {
+  @parked_cars().map(((x, y)) => @colors(Area(x, y - 70, 60, 36), 2).map(ink => ink == fare_ink))
+}
+
+fn is_written(fare: [Bool]) -> Bool { fare.count(is_inked => is_inked) > 10 }
+
+fn lit_rack() -> Game { game_with([tv(); 12], frame: :rack, cash: 200) }
+
+// Only the top row is unbroken, so six screens earn an admission of $3.
+fn broken_crates() -> Game { game_with([tv(), tv(tube: 100), tv(), tv(), tv(), tv()]) }
+
+test "with less motion, a show is one still scene from its first moment to its last" {
+  set_time_limit(240s)
+  show = open_show(lit_rack(), true)
+  wait(250ms)
+  still = show.whole_scene()
+  expect show.is_dark() and show.has_fireworks() and not show.has_flying_coins()
+  expect show.fares().map(is_written) == [true; 5]
+  for gap in [250ms, 2.5s, 2.5s, 250ms] {
+    wait(gap)
+    expect show.whole_scene() == still
+  }
+
+  expect cash(show.tab) == "$200"
+  wait(500ms)
+  expect cash(show.tab) == "$275" and not show.is_dark() and show.parked_cars() == []
+}
+
+test "on every frame, a still show has all the cars and their fares, and fireworks if it's lit" {
+  set_time_limit(240s)
+  (built, cars) = each((Frame.crates, 4), (Frame.rack, 5), (Frame.scaffold, 6), (Frame.tower, 8))
+  show = open_show(game_with(built.cells().map(_ => tv()), frame: built), true)
+  wait(500ms)
+  expect show.fares().map(is_written) == List.filled(cars, true)
+  expect show.is_dark() and show.has_fireworks() and not show.has_flying_coins()
+}
+
+test "a show that earns no admission is still too, and can be skipped" {
+  set_time_limit(240s)
+  show = open_show(game_with([tv(power: 100)]), true)
+  wait(500ms)
+  still = show.whole_scene()
+  expect show.fares().map(is_written) == [true; 4] and not show.has_fireworks()
+  wait(3s)
+  expect show.whole_scene() == still
+  show.tab.click("Skip to morning")
+  expect cash(show.tab) == "$3"
+}
+
+test "a change of the motion setting during a show takes effect at once" {
+  set_time_limit(240s)
+  earlier = open_show(lit_rack(), true)
+  wait(500ms)
+  still = earlier.whole_scene()
+  earlier.tab.close()
+
+  show = open_show(lit_rack(), false)
+  wait(1s)
+  (first, arrived) = (show.whole_scene(), show.parked_cars())
+  wait(1s)
+  expect show.whole_scene() != first and show.parked_cars().size > arrived.size
+  show.tab.set_reduced_motion(true)
+  for gap in [250ms, 3.5s] {
+    wait(gap)
+    expect show.whole_scene() == still
+  }
+
+  wait(250ms)
+  expect cash(show.tab) == "$275"
+}
+
+test "coins fly as soon as less motion is no longer asked for" {
+  set_time_limit(120s)
+  show = open_show(lit_rack(), true)
+  wait(3.5s)
+  expect not show.has_flying_coins()
+  show.tab.set_reduced_motion(false)
+  wait(250ms)
+  expect show.has_flying_coins()
+}
+
+test "the motion setting doesn't change what a show earns or wears" {
+  set_time_limit(240s)
+  show = open_show(broken_crates(), each(false, true))
+  wait(3s)
+  expect not show.has_fireworks()
+  show.tab.set_reduced_motion(each(false, true))
+  wait(3s)
+  expect cash(show.tab) == "$20" and saved_game(show.tab) == moves.after(broken_crates(), :show)
+}
+
+test "with less motion, no tape, fault or cable moves, by day or during a show" {
+  set_time_limit(240s)
+  faulty = [tv(power: 70), tv(sweep: 70), tv(signal: 70), tv(signal: 100)]
+  roadside = visit(game_with(List.filled(16, tv()) + faulty, frame: :tower), true)
+  roadside.tab.type("Tape", each(Tape.all).title)
+  for control in [css("#tab-cable"), "Open for the night"] {
+    roadside.tab.click(control)
+    wait(250ms)
+    still = roadside.whole_scene()
+    wait(1.25s)
+    expect roadside.whole_scene() == still
+  }
+}
