@@ -50,6 +50,10 @@ pub fn paint(pen: Pen, edit picture: Picture, scene: Scene, seconds: F64, played
 }
 
 fn paint_show(pen: Pen, scene: Scene, progress: F64, is_still: Bool) {
+  claim before visitors.audience(_, _, cars, admission, _, _) {
+    cars == scene.takings.cars and admission == scene.takings.admission()
+  }
+
   area = layout.wall_area(scene.game.wall.frame)
   visitors.audience(pen, area, scene.takings.cars, scene.takings.admission(), progress, is_still)
   if not is_still {

@@ -186,3 +186,33 @@ test "with less motion, no tape, fault or cable moves, by day or during a show" 
     expect roadside.whole_scene() == still
   }
 }
+
+// Each car's fare. A moving show has two cars' fares up at the first moment, and three at the
+// second.
+fn fares_in(game: Game, is_still: Bool) -> List<List<Bool>> {
+  show = open_show(game, is_still)
+  wait(2s)
+  early = show.fares()
+  wait(750ms)
+  late = show.fares()
+  show.tab.close()
+  (early + late).filter(is_written)
+}
+
+// A test can't read the canvas's writing, so these compare it with that of plainer walls.
+test "the fare over each car is the admission, and not the number of screens" {
+  set_time_limit(240s)
+  (is_still, count) = each((false, 5), (true, 8))
+  fares = fares_in(broken_crates(), is_still)
+  expect fares.size == count and fares == fares_in(game_with([tv(); 3]), is_still)
+  six_dollars = fares_in(game_with([tv(); 6]), is_still)
+  expect six_dollars.size == count and not fares.any(fare => six_dollars.has(fare))
+}
+
+test "a wall whose only set is dead gets the same jeers as an empty one" {
+  set_time_limit(240s)
+  jeers = fares_in(game_with([tv(power: 100)]), true)
+  expect jeers.size == 8 and jeers == fares_in(game_with([]), true)
+  one_dollar = fares_in(game_with([tv()]), true)
+  expect not jeers.any(jeer => one_dollar.has(jeer))
+}

@@ -31,6 +31,11 @@ pub fn passing_car(pen: Pen, seen: Area, seconds: F64) {
 // The cars pull in one by one, and each pays as it parks. `progress` runs from 0 to 1 over the
 // show. No moment of it has all the fares in plain sight, so a still scene gives them one age.
 pub fn audience(pen: Pen, sets: Area, cars: Int, admission: Int, progress: F64, is_still: Bool) {
+  // Whatever is written over a car is the admission, or a jeer if that's nothing.
+  claim before label(_, text, _, _, _, _) {
+    text == if admission == 0 { "Boo!" } else { "+${admission}" }
+  }
+
   for i in 0..cars {
     since_arrival = progress - 0.04 - 0.36 * F64(i * 7 % cars) / F64(cars)
     parked = eased(since_arrival / 0.12) - eased((progress - 0.88) / 0.12)
