@@ -12,10 +12,12 @@ import ./paint/tapes/tapes
 import ./play
 import ./rules/game { Game }
 import ./rules/moves
-import ./sound { MuteButton }
+import ./sound { BrowserSpeaker, MuteButton, Speaker }
 import ./stage { Stage }
 import ./words
 import ./workshop/workshop { Workshop }
+
+with Speaker = BrowserSpeaker {}
 
 // These cover every handler, including any that's added later. Two small functions in play.stet
 // write the saved game. One is given only the outcome of a move, and the other only a new game.
@@ -30,6 +32,9 @@ claim before play.save_afresh(game) { Game.new returned game }
 // Apart from the first, a new game is begun only once the player has agreed to lose the old one.
 claim never uses play.save_afresh except [play.start_over, play.begin_if_unsaved]
 claim before play.start_over() { dialog.confirm returned true }
+
+// Only `sound.play`, which heeds Mute, starts the speaker.
+claim never uses Speaker.start except [sound.play]
 
 view Page() {
   // A finger that's carrying a set mustn't scroll the page as well.

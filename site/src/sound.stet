@@ -5,6 +5,11 @@ import storage
 
 pub type Cue = clunk | won | lost | show
 
+// All sound goes through this, so that a test can listen.
+pub port Speaker {
+  start(cue: Cue)
+}
+
 live muted = storage.slot("muted", false)
 
 // A browser allows sound only after a click or a key press, so this is made for the first cue.
@@ -21,10 +26,20 @@ fn tune(cue: Cue) -> List<F64> {
 }
 
 pub fn play(cue: Cue) {
+  claim before Speaker.start(_) { not @muted.value }
+
   if @muted.value { return }
-  if @audio is none and window.supports("AudioContext") { @audio = AudioContext() }
-  context = @audio else return
-  for i, note in tune(cue) { pluck(context, note, context.current_time + 0.1 * F64(i)) }
+  Speaker.start(cue)
+}
+
+pub data BrowserSpeaker {}
+
+pub BrowserSpeaker is Speaker {
+  fn start(self, cue: Cue) {
+    if sound.audio is none and window.supports("AudioContext") { sound.audio = AudioContext() }
+    context = sound.audio else return
+    for i, note in tune(cue) { pluck(context, note, context.current_time + 0.1 * F64(i)) }
+  }
 }
 
 fn pluck(context: AudioContext, note: F64, start: F64) {
