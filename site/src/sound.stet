@@ -8,6 +8,7 @@ pub type Cue = clunk | won | lost | show
 // All sound goes through this, so that a test can listen.
 pub port Speaker {
   start(cue: Cue)
+  stop()
 }
 
 live muted = storage.slot("muted", false)
@@ -32,6 +33,13 @@ pub fn play(cue: Cue) {
   Speaker.start(cue)
 }
 
+// A tune's notes are all scheduled as it begins, so the later ones would start in spite of Mute.
+task cut_the_tune_short {
+  run while @muted.value
+
+  Speaker.stop()
+}
+
 pub data BrowserSpeaker {}
 
 pub BrowserSpeaker is Speaker {
@@ -40,6 +48,15 @@ pub BrowserSpeaker is Speaker {
     context = sound.audio else return
     for i, note in tune(cue) { pluck(context, note, context.current_time + 0.1 * F64(i)) }
   }
+
+  fn stop(self) { close_audio() }
+}
+
+action close_audio() {
+  overlap if running
+
+  context = @audio.take() else return
+  await context.close()
 }
 
 fn pluck(context: AudioContext, note: F64, start: F64) {

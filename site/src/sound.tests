@@ -3,10 +3,15 @@ import ./rules/auction { Lot }
 import ./rules/fixtures { game_with, tv }
 import ./visits { cell, open_game, saved_game }
 
-shared type FakeSpeaker { heard: List<Cue> = [] }
+shared type FakeSpeaker { heard: List<Cue> = [], is_playing: Bool = false }
 
 FakeSpeaker is Speaker {
-  fn start(edit self, cue: Cue) { @heard.push(cue) }
+  fn start(edit self, cue: Cue) {
+    @heard.push(cue)
+    @is_playing = true
+  }
+
+  fn stop(edit self) { @is_playing = false }
 }
 
 with test_tabs, Speaker = FakeSpeaker {}
@@ -64,4 +69,13 @@ test "Mute in one tab silences another" {
   open_tab("/").click("Mute")
   take_down(tab, 1)
   expect Speaker.heard == [:clunk]
+}
+
+test "Mute cuts short a tune that has begun, whether it's pressed in this tab or another" {
+  set_time_limit(120s)
+  tab = open_yard()
+  tab.click("Open for the night")
+  expect Speaker.is_playing
+  if each(false, true) { tab.store(:local, "muted", "true") } else { tab.click("Mute") }
+  expect not Speaker.is_playing
 }
