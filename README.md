@@ -16,7 +16,7 @@ It's written in Stet, whose pages are experimental. It has only been tried in Ch
 4. **Open for the night.** Cars pay for the screens inside the string of bulbs, and then the parts on the wall wear.
 5. **Build** a bigger frame, which brings more cars, larger lots and a new tape.
 
-A game takes about twenty nights, and is saved in the browser after every move. Undo goes back as far as the last bid, new frame or show, but not past a reload or a move in another tab.
+A game takes about twenty nights, and is saved in the browser after every move. Undo goes back as far as the last bid, new frame or show, but not past a reload or a move in another tab. The morning's report doesn't survive a reload either.
 
 The finale is shown on the morning after the tower is first lit, and again if the page is reloaded before the next show.
 
@@ -31,11 +31,11 @@ The brief doesn't say what a *working* screen is. Here it has no dead or missing
 
 With reduced motion, nothing on the canvas moves by itself. A tired coil then shows as a black bar across its screen, and a tired power supply as a dim screen with a dark band. A show is one still scene: the sky is dark, every car is parked with its fare or "Boo!" over it, and fireworks hang in the sky if the whole frame is lit. The setting takes effect at once, and never changes a show's length, its sound, or what it earns or wears.
 
-While Mute is on, the game starts no sound.
+While Mute is on, the game starts no sound, and turning it on cuts short a tune that has begun.
 
 ## The rules, and what's proved
 
-These are proved of the code in site/src/rules, for every call that returns.
+These are proved for every call that returns. All but the last three are about the code in site/src/rules.
 
 **Every part is in exactly one set, drawer or scrap bin, and keeps its wear when it's moved** (stock.stet, wall.stet, game.stet).
 - A part in a set fits it, as the table above says, and has its socket to itself. That set hasn't been stripped.
@@ -66,10 +66,14 @@ These are proved of the code in site/src/rules, for every call that returns.
 - Only three small functions write to the browser's storage. One is given just a game and the outcome of one move in it, one is given just a new game, and the third saves Mute.
 - Starting over comes only after you've agreed to it. A first visit is the one other way to a new game.
 
+**No tune is begun while Mute is on** (sound.stet, app.stet). Only one function asks the speaker for a tune, and it never does so while Mute is on. No other file may use the browser's audio. That a tune is asked for at all, or cut short, is only tested.
+
+**A car shows no fare but the admission** (paint/scene.stet, paint/visitors.stet). Whatever a show writes over a car is "+$" and the admission of the takings that it's given, or "Boo!" if that's nothing. That those are tonight's takings, and that each car's fare can be seen, is only tested.
+
 ## Where the proofs stop
 
 - The insides of those three functions are only tested, as is the check for a first visit. So it's only tested that a move isn't saved over another tab's. The browser has no lock, so if two tabs save at nearly the same moment, one move is dropped, and both go on from the other. In Chromium that happens at gaps of up to about 50 ms.
-- No claim says which move a button asks for, which earlier game Undo is handed, or what the page draws.
+- No claim says which move a button asks for, which earlier game Undo is handed, or what the page draws, apart from a fare's words.
 - Two things are checked as the page runs. Undo is refused if its game differs in more than where things are, and a save that breaks a rule about places, cells or cash is refused when it's read. A save that's been edited within those rules is accepted, even if its night or cash is so large that no show can be added to it.
 - The claims take the prices, the wear rates and the frames' sizes and cars from the code's own tables.
 
@@ -81,9 +85,12 @@ These are proved of the code in site/src/rules, for every call that returns.
 - Which cell Hang chooses, how far back Undo reaches, the morning's report and the finale's dialog.
 - That the tower can outgrow its wear. A simple scripted player finishes each of 20 games in 14 to 42 nights.
 - The pixels of each fault on all four tapes, and that the flicker and the roll move on each.
-- The page: its figures and lists, what each control saves, dragging with a mouse or a finger, Undo, two tabs, full storage, reduced motion, the buttons' tooltips by keyboard, and a phone's width. The finger is Chromium's simulated one.
+- That nothing moves with reduced motion, by day or during a show, on a grid of the canvas's pixels. A still show's sky, cars, fares, fireworks and lack of coins are read back on all four frames.
+- That the motion setting takes effect at once, and doesn't change a show's length, its tune, or what it earns or wears.
+- Which tune each move asks a fake speaker for, and that Mute stops them, after a reload and from another tab too.
+- The page: its figures and lists, what each control saves, dragging with a mouse or a finger, Undo, two tabs, full storage, the buttons' tooltips by keyboard, and a phone's width. The finger is Chromium's simulated one.
 
-The sound has no test. Its notes and Mute were checked once in Chromium, by watching the browser's audio calls. The scenery, the show's animation and what the tapes depict were only looked at.
+No test hears the real speaker. Its notes, and that Mute cuts them short, were checked by hand in Chromium, by watching the browser's audio calls. The scenery, most of the show's animation and what the tapes depict were only looked at.
 
 ## The code
 
