@@ -15,8 +15,9 @@ It's written in Stet, whose pages are experimental. It has only been tried in Ch
 3. **Cable.** One cable runs through every set. Put the good signal stages first, then the tired ones, and then the dead.
 4. **Open for the night.** Cars pay for the screens inside the string of bulbs, and then the parts on the wall wear.
 5. **Build** a bigger frame, which brings more cars, larger lots and a new tape.
+6. **Bookings.** From night 3, promise a party a block of screens for a later night, and earn stars.
 
-A game takes about twenty nights, and is saved in the browser after every move. Undo goes back as far as the last bid, new frame or show, but not past a reload or a move in another tab. The morning's report doesn't survive a reload either.
+A game takes about twenty nights, and is saved in the browser after every move. Undo goes back as far as the last bid, booking, new frame or show, but not past a reload or a move in another tab. The morning's report doesn't survive a reload either.
 
 The finale is shown on the morning after the tower is first lit, and again if the page is reloaded before the next show.
 
@@ -29,9 +30,34 @@ The finale is shown on the morning after the tower is first lit, and again if th
 
 The brief doesn't say what a *working* screen is. Here it has no dead or missing part, and its signal has come through no dead stage and at most one tired one, counting its own. So a tired part is worth keeping, but costs the $1 tip that each flawless screen earns.
 
-With reduced motion, nothing on the canvas moves by itself. A tired coil then shows as a black bar across its screen, and a tired power supply as a dim screen with a dark band. A show is one still scene: the sky is dark, every car is parked with its fare or "Boo!" over it, and fireworks hang in the sky if the whole frame is lit. The setting takes effect at once, and never changes a show's length, its sound, or what it earns or wears.
+The Cable tab draws the cable thinly over the wall, and marks each set whose own signal stage is tired, dead or missing. The sets that it spoils aren't marked.
+
+With reduced motion, nothing on the canvas moves by itself. A tired coil then shows as a black bar across its screen, and a tired power supply as a dim screen with a dark band. A show is one still scene: the sky is dark, every car is parked with its fare or "Boo!" over it, as is any bus, and fireworks hang in the sky if the whole frame is lit. The setting takes effect at once, and never changes a show's length, its sound, or what it earns or wears.
 
 While Mute is on, the game starts no sound, and turning it on cuts short a tune that has begun.
+
+### Bookings and stars
+
+From night 3, even after the finale, each morning brings two offers, which last until the next show. Each names a party, a night two to four ahead, and a block, width by height, that fits the frame.
+
+| Party | Every screen in the block must be | Fee per screen |
+|-|-|-|
+| Coach party | working | $4 |
+| Film crew | flawless | $6 |
+| Collectors' club | working, and of the make that it names | $10 |
+
+- **Accepting** costs a deposit of half the fee, and can't be canceled. It's refused if cash is short or that night is booked.
+- **A booking is kept** if such a block, not turned, is anywhere on the wall as its show opens. The show then pays the fee and the deposit, and earns a star. A miss loses the deposit and two stars.
+- **Stars** begin at 0, and stay between 0 and 5. Each brings one more car, from the night after it's earned.
+- **The forecast** says how an offer or a booking would go if you only opened each night: "On course", "Wears out first" if the wall would do tonight but not then, or else "Not ready".
+- **Choosing one** outlines the block with the fewest cells that would fall short on its night, and on a tie the lowest and then the leftmost. It marks those cells, and lists why.
+- A save from before bookings opens with no stars, and gets offers from its next morning.
+
+The ticket left these open:
+- A morning's two offers are from different parties, but may be for the same night, or for one that's booked. If an offer's night is booked and cash is short too, the reason shown is the night.
+- The outline stays while you work in the other tabs, and when its offer is accepted. Choosing it again or pressing Escape clears it, though Escape first closes an open set.
+- Each cause is listed once, however many cells it spoils. A set of the wrong make has its bad parts listed too.
+- A working screen can bear one tired signal stage, so for a coach party or a club, a tired stage is blamed only if the signal also passes through another tired one.
 
 ## The rules, and what's proved
 
