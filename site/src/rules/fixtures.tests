@@ -1,6 +1,7 @@
 // Games that are set up by hand, for the tests of the rules and of the page.
 import json
 import ./auction { Lot }
+import ./bookings { Booking, Party }
 import ./game { Game }
 import ./parts { Junk, Model, Wear }
 import ./stock { Stock }
@@ -37,4 +38,13 @@ pub fn game_with(
     cash,
   )
   json.try_decode<Game>(save) else panic("the fixture isn't a valid save")
+}
+
+pub fn booking(party: Party, width: Int, height: Int, night: Int = 7) -> Booking {
+  Booking { party, night, width, height }
+}
+
+// A 4 × 3 wall whose third column has dead tubes, and whose fourth is Kuro Slates.
+pub fn split_rack() -> List<Junk> {
+  List.filled_by(12, i => [tv(), tv(), tv(tube: 100), tv(model: :slate)][i % 4])
 }

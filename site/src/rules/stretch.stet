@@ -1,4 +1,5 @@
-// Finds what visitors pay for: the largest unbroken rectangle of working screens.
+// Finds what visitors pay for: the largest unbroken rectangle of working screens, or a block of the
+// size that was booked.
 import ./wall { Cell, Frame }
 
 // `left` and `bottom` are the first column and row in it, and `right` and `top` are just past it.
@@ -75,6 +76,31 @@ fn largest_from(left: Int, bottom: Int, frame: Frame, working: [Cell]) -> Stretc
   }
 
   best
+}
+
+// A rectangle of this size, inside the frame.
+pub spec fn is_placed(block: Stretch, frame: Frame, width: Int, height: Int) -> Bool {
+  0 <= block.left
+    and block.left + width == block.right <= frame.columns
+    and 0 <= block.bottom
+    and block.bottom + height == block.top <= frame.rows
+}
+
+// Whether some block of this size has only `cells` in it.
+pub fn has_filled(frame: Frame, width: Int, height: Int, cells: [Cell]) -> Bool {
+  require width >= 1 and height >= 1
+  claim result == any block: Stretch {
+    is_placed(block, frame, width, height) and is_unbroken(block, frame, cells)
+  }
+
+  for bottom in 0..=frame.rows - height {
+    for left in 0..=frame.columns - width {
+      block = Stretch { left, right: left + width, bottom, top: bottom + height }
+      if is_filled(block, cells) { return true }
+    }
+  }
+
+  false
 }
 
 fn is_filled(stretch: Stretch, working: [Cell]) -> Bool {
