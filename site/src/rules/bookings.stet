@@ -1,10 +1,15 @@
 // What a party asks for and pays, and whether a wall has it.
+import json { Json }
 import ./parts { Make }
 import ./screens { Screen, is_perfect, works }
 import ./stock { Stock }
 import ./stretch { Stretch, is_placed }
 import ./wall { Cell, Frame, Wall }
 
+pub const most_nights_ahead = 4
+pub const most_stars = 5
+
+pub type Stars = Int where 0 <= it <= most_stars
 pub type Party = coach | film_crew | collectors(Make)
 
 table fee_per_screen(party: Party) -> Int {
@@ -16,6 +21,9 @@ table fee_per_screen(party: Party) -> Int {
 // A party wants a block of screens on one night. Until it's accepted, this is called an offer.
 pub data Booking { party: Party, night: Int, width: Int, height: Int }
   where width >= 1 and height >= 1
+
+pub Party is Json
+pub Booking is Json
 
 pub fn Booking.fits(self, frame: Frame) -> Bool {
   @width <= frame.columns and @height <= frame.rows
@@ -57,6 +65,19 @@ pub fn Booking.is_met_by(self, stock: Stock, wall: Wall) -> Bool {
   claim result == has_block(self, stock, wall)
 
   stretch.has_filled(wall.frame, @width, @height, @party.liked_cells(stock, wall))
+}
+
+// How a booking turns out on its night.
+pub data Visit { booking: Booking, is_kept: Bool }
+
+pub fn Visit.payment(self) -> Int {
+  claim result >= 0
+
+  if @is_kept { @booking.fee() + @booking.deposit() } else { 0 }
+}
+
+pub fn Visit.stars_after(self, stars: Stars) -> Stars {
+  if @is_kept { min(stars + 1, most_stars) } else { max(stars - 2, 0) }
 }
 
 // What a party asks of a cell, said of the parts alone so that it shares no mistake with the code.

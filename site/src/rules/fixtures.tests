@@ -1,7 +1,7 @@
 // Games that are set up by hand, for the tests of the rules and of the page.
 import json
 import ./auction { Lot }
-import ./bookings { Booking, Party }
+import ./bookings { Booking, Party, Stars }
 import ./game { Game }
 import ./parts { Junk, Model, Wear }
 import ./stock { Stock }
@@ -25,17 +25,25 @@ pub fn game_with(
   frame: Frame = :crates,
   cash: Int = 0,
   lots: List<Lot> = [],
+  night: Int = 1,
+  offers: List<Booking> = [],
+  bookings: List<Booking> = [],
+  stars: Stars = 0,
 ) -> Game {
   var stock = Stock(), wall = Wall()
   while wall.frame != frame { wall.enlarge() }
   for i, junk in hung { wall.hang(stock.receive(junk), frame.cells()[i]) }
   stock.receive_all(floor)
   save = json.fill(
-    `{"stock": ?, "wall": ?, "lots": ?, "cash": ?, "night": 1, "seed": 1}`,
+    `{"stock": ?, "wall": ?, "lots": ?, "cash": ?, "night": ?, "seed": 1, "offers": ?, "bookings": ?, "stars": ?}`,
     stock,
     wall,
     lots,
     cash,
+    night,
+    offers,
+    bookings,
+    stars,
   )
   json.try_decode<Game>(save) else panic("the fixture isn't a valid save")
 }
@@ -47,4 +55,10 @@ pub fn booking(party: Party, width: Int, height: Int, night: Int = 7) -> Booking
 // A 4 × 3 wall whose third column has dead tubes, and whose fourth is Kuro Slates.
 pub fn split_rack() -> List<Junk> {
   List.filled_by(12, i => [tv(), tv(), tv(tube: 100), tv(model: :slate)][i % 4])
+}
+
+// Six sets on the morning of night 5, with $20 and one offer. `signal` is the first set's wear.
+pub fn offered(offer: Booking, signal: Wear = 0, stars: Stars = 0) -> Game {
+  hung = List.filled_by(6, i => tv(signal: if i == 0 { signal } else { 0 }))
+  game_with(hung, cash: 20, night: 5, offers: [offer], stars: stars)
 }

@@ -1,6 +1,7 @@
 // A whole game, and every move that a player can make in it.
 import json { Json }
 import ./auction { Bid, Lot }
+import ./bookings { Booking, Stars, Visit, has_block, most_nights_ahead }
 import ./parts { Junk }
 import ./screens { Screen, is_perfect, works }
 import ./stock { Cabinet, Place, Stock }
@@ -18,10 +19,20 @@ pub type Game {
   pub readonly cash: Int,
   pub readonly night: Int,
   pub readonly finished_on: Int? = none,
+  pub readonly offers: List<Booking> = [],
+  pub readonly bookings: List<Booking> = [],
+  pub readonly stars: Stars = 0,
   seed: Int,
 }
   claim @cash >= 0
   claim every mount in @wall.mounts { @stock.has_set(mount.set) }
+  // No booking outlives its night, or shares it with another.
+  claim every offer in @offers { is_ahead(offer, @night) and offer.fits(@wall.frame) }
+  claim every booking in @bookings { is_ahead(booking, @night) and booking.fits(@wall.frame) }
+  // allow(slow-guard): There are at most five bookings.
+  claim every i, a in @bookings {
+    every j, b in @bookings { i == j or a.night != b.night }
+  }
   // These cover every move, including any that's added later. No part is lost, and only a show
   // wears one.
   claim every method except [hold_show] {
@@ -30,8 +41,17 @@ pub type Game {
   // Only an auction brings parts, and only a show brings cash or a new day.
   claim every method except [bid] { @stock.parts.size == old @stock.parts.size }
   claim every method except [hold_show] { @cash <= old @cash and @night == old @night }
+  // Only a show settles a booking or changes the stars, and there's no canceling.
+  claim every method except [hold_show] { @stars == old @stars }
+  claim every method except [hold_show, accept] {
+    @bookings == old @bookings and @offers == old @offers
+  }
 
 pub Game is Json
+
+fn is_ahead(booking: Booking, tonight: Int) -> Bool {
+  tonight <= booking.night and i128(booking.night) - tonight <= most_nights_ahead
+}
 
 // Both of the first sets have a tired power supply, which is what makes them flicker.
 pub fn Game.new(seed: Int) -> Game {
@@ -58,7 +78,8 @@ pub fn Game.screens(self) -> List<Screen> {
 }
 
 pub fn Game.takings(self) -> Takings {
-  claim result == takings.count(@wall.frame, screens.survey(@stock, @wall))
+  claim result
+    == takings.count(@wall.frame, screens.survey(@stock, @wall), stars: @stars, visit: @visit())
 
   // The same, from the parts to the dollars, and in words that the code doesn't share.
   claim @is_lit(result.stretch) and result.admission() == cells_in(result.stretch)
@@ -68,8 +89,9 @@ pub fn Game.takings(self) -> Takings {
 
   claim result.tips
     == 3 + range_list(0, @wall.mounts.size).count(at => is_perfect(@stock, @wall, at))
-  claim result.cars == @wall.frame.cars
-  claim result.total() == @wall.frame.cars * result.admission() + result.tips
+  claim result.cars == @wall.frame.cars + @stars
+  claim result.total()
+    == (@wall.frame.cars + @stars) * result.admission() + result.tips + @owed_tonight()
 
   prove every at in 0..@wall.mounts.size {
     screen = screens.survey(@stock, @wall)[at]
@@ -79,7 +101,31 @@ pub fn Game.takings(self) -> Takings {
     screens.a_screen_is_judged_by_its_parts(@stock, @wall, at)
   }
 
-  takings.count(@wall.frame, @screens())
+  takings.count(@wall.frame, @screens(), stars: @stars, visit: @visit())
+}
+
+// The fee and the deposit, if tonight is booked and the wall has what was asked for.
+spec fn Game.owed_tonight(self) -> Int {
+  booking = @booking_on(@night) else return 0
+  if has_block(booking, @stock, @wall) { booking.fee() + booking.deposit() } else { 0 }
+}
+
+pub fn Game.booking_on(self, night: Int) -> Booking? {
+  claim if result is some(found) { @bookings.has(found) and found.night == night }
+  claim every booking in @bookings {
+    if booking.night == night { result == booking }
+  }
+
+  @bookings.first_where(booking => booking.night == night)
+}
+
+// How tonight's booking would go if the show opened now.
+fn Game.visit(self) -> Visit? {
+  claim result?.booking == @booking_on(@night)
+  claim if result is some(visit) { visit.is_kept == has_block(visit.booking, @stock, @wall) }
+
+  booking = try @booking_on(@night)
+  Visit { booking, is_kept: booking.is_met_by(@stock, @wall) }
 }
 
 // A rectangle in the frame, each of whose cells has a set that works.
@@ -124,6 +170,9 @@ pub fn Game.is_rearranged(self, other: Game) -> Bool {
     and @cash == other.cash
     and @night == other.night
     and @finished_on == other.finished_on
+    and @offers == other.offers
+    and @bookings == other.bookings
+    and @stars == other.stars
     and @seed == other.seed
 }
 
@@ -267,6 +316,34 @@ pub fn Game.bid(edit self, index: Int, bid: Bid) {
   @stock.receive_all(@lots[index].sets)
 }
 
+pub type Refusal = night_is_booked | cash_is_short
+
+// Why an offer can't be accepted, or none if it can.
+pub fn Game.refusal(self, offer: Booking) -> Refusal? {
+  spec is_booked = any booking in @bookings { booking.night == offer.night }
+  claim (result == :night_is_booked) == is_booked
+  claim (result == :cash_is_short) == (not is_booked and 2 * @cash < offer.fee())
+
+  if @booking_on(offer.night) is not none { return :night_is_booked }
+  if @cash < offer.deposit() { :cash_is_short } else { none }
+}
+
+pub fn Game.accept(edit self, index: Int) {
+  claim identical(self, Game { ..old self, offers: @offers, bookings: @bookings, cash: @cash })
+  claim if (old @offers).get(index) is some(offer) and (old self).refusal(offer) is none {
+    @bookings == old @bookings + [offer]
+      and @offers == (old @offers)[..index] + (old @offers)[index + 1..]
+      and 2 * (old @cash - @cash) == offer.fee()
+  } else {
+    identical(self, old self)
+  }
+
+  if not (0 <= index < @offers.size) or @refusal(@offers[index]) is not none { return }
+  accepted = @offers.remove(index)
+  @cash -= accepted.deposit()
+  @bookings.push(accepted)
+}
+
 pub fn Game.can_build(self) -> Bool {
   next_frame(@wall.frame) is some(next) and next.price <= @cash
 }
@@ -305,6 +382,14 @@ pub fn Game.hold_show(edit self) {
 
   claim @lots == auction.lots(@seed, @night, @wall.frame)
 
+  // A show settles its own night's booking, and no other.
+  claim @bookings == (old @bookings).filter(booking => booking.night != old @night)
+  claim @stars == match (old self).booking_on(old @night) {
+    some(booking) if has_block(booking, old @stock, @wall) => min(old @stars + 1, 5)
+    some(_) => max(old @stars - 2, 0)
+    none => old @stars
+  }
+
   // The first show with all 35 screens finishes the game, and it then stays finished.
   spec is_first_whole = (old @finished_on) is none and (old self).takings().admission() == 35
   claim @finished_on == if is_first_whole { some(old @night) } else { old @finished_on }
@@ -313,6 +398,10 @@ pub fn Game.hold_show(edit self) {
   is_whole_tower = @wall.frame == :tower and earned.admission() == @wall.frame.cells().size
   if is_whole_tower and @finished_on is none { @finished_on = @night }
   @cash += earned.total()
+  if earned.visit is some(visit) { @stars = visit.stars_after(@stars) }
+  tonight = @night
+  @bookings.retain(booking => booking.night != tonight)
+  @offers.clear()
   @stock.run_for_a_night(@wall.sets())
   @night += 1
   @lots = auction.lots(@seed, @night, @wall.frame)

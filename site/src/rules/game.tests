@@ -1,4 +1,4 @@
-import ./fixtures { game_with, tv }
+import ./fixtures { booking, game_with, offered, split_rack, tv }
 
 test "a game starts with two flickering sets, which both work" {
   game = Game(1)
@@ -81,4 +81,105 @@ test "the game is finished by the whole tower, and not by 34 screens or a smalle
   game.hold_show()
   game.hold_show()
   expect game.finished_on == 2
+}
+
+// The cash on each of the next three mornings.
+fn open_three_nights(edit game: Game) -> List<Int> {
+  var mornings = List<Int>()
+  for _ in 0..3 {
+    game.hold_show()
+    mornings.push(game.cash)
+  }
+
+  mornings
+}
+
+test "a kept booking pays its fee and deposit once, and its star brings a car from the next night" {
+  var game = offered(booking(:coach, 3, 2))
+  game.accept(0)
+  game.accept(0)
+  expect game.cash == 8 and game.offers == [] and game.bookings == [booking(:coach, 3, 2)]
+  expect open_three_nights(edit game) == [41, 74, 143]
+  expect game.stars == 1 and game.bookings == []
+  expect game.takings().cars == 5 and game.takings().total() == 39
+}
+
+test "a missed booking loses its deposit and two stars, but never goes below none" {
+  (stars, mornings, left) =
+    each((0, [41, 74, 101], 0), (1, [47, 86, 119], 0), (3, [59, 110, 155], 1))
+  var game = offered(booking(:film_crew, 2, 2), signal: 54, stars: stars)
+  game.accept(0)
+  expect open_three_nights(edit game) == mornings
+  expect game.stars == left and game.takings().cars == 4 + left and game.bookings == []
+}
+
+test "a booking is judged before its own show's wear" {
+  var game = offered(booking(:film_crew, 2, 2), signal: 53)
+  game.accept(0)
+  expect open_three_nights(edit game) == [41, 74, 143]
+  expect game.stars == 1 and game.stock.grade(0, :signal) == :tired
+}
+
+test "a club's block is kept outside the bulbs, and missed if it would have to be turned" {
+  (width, height, cash, stars) = each((1, 3, 87, 1), (3, 1, 42, 0))
+  club = booking(:collectors(:kuro), width, height, night: 5)
+  var game = game_with(split_rack(), frame: :rack, night: 5, bookings: [club])
+  expect game.takings().stretch == Stretch { right: 2, top: 3 }
+  game.hold_show()
+  expect game.cash == cash and game.stars == stars
+}
+
+test "five stars bring thirteen cars to the tower, and are the most there are" {
+  coach = booking(:coach, 5, 7, night: 5)
+  var game = game_with([tv(); 35], frame: :tower, night: 5, bookings: [coach], stars: 5)
+  expect game.takings().cars == 13 and game.takings().visit?.payment() == 210
+  game.hold_show()
+  expect game.cash == 703 and game.stars == 5 and game.finished_on == 5
+}
+
+test "an offer is refused if cash is short of its deposit" {
+  coach = booking(:coach, 3, 2)
+  poor = game_with([], cash: 11, night: 5, offers: [coach])
+  var game = copy poor
+  game.accept(0)
+  expect game == poor and game.refusal(coach) == :cash_is_short
+  game = game_with([], cash: 12, night: 5, offers: [coach])
+  game.accept(0)
+  expect game.cash == 0 and game.bookings == [coach]
+}
+
+test "an offer is refused if its night is booked, and not if another night is" {
+  offers = [booking(:film_crew, 1, 1), booking(:film_crew, 1, 1, night: 8)]
+  booked = game_with([], cash: 100, night: 5, offers: offers, bookings: [booking(:coach, 3, 2)])
+  var game = copy booked
+  game.accept(0)
+  expect game == booked and game.refusal(offers[0]) == :night_is_booked
+  game.accept(1)
+  expect game.cash == 97 and game.bookings.map(one => one.night) == [7, 8]
+}
+
+test "a save that breaks a rule about bookings or stars isn't read" {
+  (sound, broken) = each(
+    (`"stars":5`, `"stars":6`),
+    (`"stars":5`, `"stars":-1`),
+    (`"night":7`, `"night":4`),
+    (`"night":7`, `"night":10`),
+    (`"night":7`, `"night":8`),
+    (`"night":9`, `"night":4`),
+    (`"width":3`, `"width":4`),
+    (`"width":3`, `"width":0`),
+    (`"height":2`, `"height":3`),
+  )
+
+  booked = [booking(:coach, 3, 1), booking(:collectors(:kuro), 1, 1, night: 8)]
+  game = game_with(
+    [],
+    night: 5,
+    offers: [booking(:film_crew, 1, 2, night: 9)],
+    bookings: booked,
+    stars: 5,
+  )
+  saved = json.encode(game)
+  expect saved.contains(sound) and json.try_decode<Game>(saved) == game
+  expect json.try_decode<Game>(saved.replace(sound, broken)) is none
 }

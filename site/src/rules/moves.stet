@@ -8,6 +8,7 @@ pub type Move =
   | mend(sets: List<Int>)
   | undo(earlier: Game)
   | bid(index: Int, bid: Bid)
+  | accept(index: Int)
   | build
   | show
 
@@ -33,14 +34,27 @@ pub fn after(game: Game, move: Move) -> Game {
   claim move is :bid(_, _) or result.stock.parts.size == game.stock.parts.size
   claim move == :show or (result.cash <= game.cash and result.night == game.night)
 
-  // Whatever Undo is handed, it can't refund money, reopen a lot, or take back a frame or the
-  // finish.
+  // Whatever Undo is handed, it can't refund money, reopen a lot or an offer, or take back a frame
+  // or the finish.
   claim if move is :work(_) | :mend(_) | :undo(_) {
     result.cash == game.cash
       and result.lots == game.lots
+      and result.offers == game.offers
       and result.wall.frame == game.wall.frame
       and result.finished_on == game.finished_on
   }
+
+  // Only its own night's show ends a booking, and only accepting an offer makes one.
+  claim every booking in game.bookings {
+    result.bookings.has(booking) == not (move == :show and booking.night == game.night)
+  }
+
+  claim every booking in result.bookings {
+    game.bookings.has(booking) or (move is :accept(index) and game.offers.get(index) == booking)
+  }
+
+  // Only a booked show changes the stars, so a player who accepts nothing never has any.
+  claim result.stars == game.stars or (move == :show and game.booking_on(game.night) is not none)
 
   var next = copy game
   match move {
@@ -48,6 +62,7 @@ pub fn after(game: Game, move: Move) -> Game {
     :mend(sets) => chores.mend(edit next, sets)
     :undo(earlier) => if earlier.is_rearranged(game) { next = copy earlier }
     :bid(index, bid) => next.bid(index, bid)
+    :accept(index) => next.accept(index)
     :build => next.build()
     :show => next.hold_show()
   }
@@ -69,6 +84,7 @@ spec fn by_its_rule(game: Game, move: Move) -> Game {
     :mend(sets) => chores.mend(edit next, sets)
     :undo(earlier) => if earlier.is_rearranged(game) { next = earlier }
     :bid(index, bid) => next.bid(index, bid)
+    :accept(index) => next.accept(index)
     :build => next.build()
     :show => next.hold_show()
   }

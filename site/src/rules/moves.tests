@@ -1,5 +1,5 @@
 import json
-import ./fixtures { game_with, tv }
+import ./fixtures { booking, game_with, offered, tv }
 
 test "Undo refuses a game from before a bid, a new frame or a show" {
   var game = Game(1)
@@ -21,4 +21,10 @@ test "Undo refuses a game in which a set is of another model" {
   other = json.decode<Game>(json.encode(game).replace(`[{"model":"pop"`, `[{"model":"comet"`))
   expect other.stock.cabinets[0].model == :comet
   expect after(game, :undo(other)) == game
+}
+
+test "Undo can't cancel a booking" {
+  game = offered(booking(:coach, 3, 2))
+  later = after(game, :accept(0))
+  expect later.bookings.size == 1 and after(later, :undo(game)) == later
 }

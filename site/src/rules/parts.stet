@@ -36,6 +36,7 @@ pub table Kind | title: Str     | noun: Str {
 // `model` is the one that the part was made for.
 pub data Part { kind: Kind, model: Model, wear: Wear }
 
+pub Make is Json
 pub Model is Json
 pub Kind is Json
 pub Part is Json

@@ -1,4 +1,5 @@
 // What a night's show earns, in dollars.
+import ./bookings { Stars, Visit }
 import ./screens { Screen }
 import ./stretch { Stretch, is_unbroken }
 import ./wall { Cell, Frame }
@@ -6,11 +7,11 @@ import ./wall { Cell, Frame }
 // Someone always takes pity, so a player with no working sets and no money can still recover.
 pub const pity_tips = 3
 
-// Each car pays a dollar for each screen in the `stretch`.
-pub data Takings { stretch: Stretch, cars: Int, tips: Int }
+// Each car pays a dollar for each screen in the `stretch`. A party's bus isn't one of the cars.
+pub data Takings { stretch: Stretch, cars: Int, tips: Int, visit: Visit? }
 
 pub fn Takings.admission(self) -> Int { @stretch.area() }
-pub fn Takings.total(self) -> Int { @cars * @admission() + @tips }
+pub fn Takings.total(self) -> Int { @cars * @admission() + @tips + (@visit?.payment() else 0) }
 
 pub fn working_cells(screens: [Screen]) -> List<Cell> {
   claim every cell: Cell {
@@ -20,7 +21,7 @@ pub fn working_cells(screens: [Screen]) -> List<Cell> {
   screens.filter(screen => screen.is_working()).map(screen => screen.cell)
 }
 
-pub fn count(frame: Frame, screens: [Screen]) -> Takings {
+pub fn count(frame: Frame, screens: [Screen], stars: Stars = 0, visit: Visit? = none) -> Takings {
   claim is_unbroken(result.stretch, frame, working_cells(screens))
 
   // Nobody pays for a screen that doesn't work, and no larger rectangle is overlooked.
@@ -35,13 +36,16 @@ pub fn count(frame: Frame, screens: [Screen]) -> Takings {
   }
 
   claim result.total()
-    == frame.cars * result.stretch.width() * result.stretch.height() + result.tips
+    == (frame.cars + stars) * result.stretch.width() * result.stretch.height()
+      + result.tips
+      + (visit?.payment() else 0)
   claim result.total() > 0
 
   Takings {
     stretch: stretch.largest(frame, working_cells(screens)),
-    cars: frame.cars,
+    cars: frame.cars + stars,
     tips: pity_tips + screens.count(screen => screen.is_flawless()),
+    visit,
   }
 }
 
