@@ -1,5 +1,6 @@
 // Games that are set up by hand, for the tests of the rules and of the page.
 import json
+import random
 import ./auction { Lot }
 import ./bookings { Booking, Party, Stars }
 import ./game { Game }
@@ -61,4 +62,25 @@ pub fn split_rack() -> List<Junk> {
 pub fn offered(offer: Booking, signal: Wear = 0, stars: Stars = 0) -> Game {
   hung = List.filled_by(6, i => tv(signal: if i == 0 { signal } else { 0 }))
   game_with(hung, cash: 20, night: 5, offers: [offer], stars: stars)
+}
+
+// A well-worn 4 × 3 wall with a shuffled cable and a part pulled, and one booking by this party.
+pub fn random_game(seed: Int, party: Party) -> Game {
+  var rng = random.new(seed), hung = List<Junk>()
+  for _ in 0..rng.between(8, 12) {
+    var wear = List<Wear>()
+    for _ in 0..4 {
+      wear.push(if rng.chance(0.12) { min(50 + rng.below(60), 100) } else { 0 })
+    }
+
+    model = Model.all[rng.below(Model.all.size)]
+    hung.push(Junk { model, power: wear[0], tube: wear[1], sweep: wear[2], signal: wear[3] })
+  }
+
+  (width, height) = (rng.between(1, 3), rng.between(1, 2))
+  booked = booking(party, width, height, night: rng.between(5, 9))
+  var game = game_with(hung, frame: :rack, night: 5, bookings: [booked])
+  for set in 0..hung.size { game.work(:splice(set, rng.below(hung.size))) }
+  game.work(:put_away(rng.below(4 * hung.size)))
+  game
 }

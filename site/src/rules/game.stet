@@ -2,6 +2,7 @@
 import json { Json }
 import ./auction { Bid, Lot }
 import ./bookings { Booking, Stars, Visit, has_block, most_nights_ahead }
+import ./offers
 import ./parts { Junk }
 import ./screens { Screen, is_perfect, works }
 import ./stock { Cabinet, Place, Stock }
@@ -381,6 +382,7 @@ pub fn Game.hold_show(edit self) {
   }
 
   claim @lots == auction.lots(@seed, @night, @wall.frame)
+  claim @offers == offers.on_morning(@seed, @night, @wall.frame)
 
   // A show settles its own night's booking, and no other.
   claim @bookings == (old @bookings).filter(booking => booking.night != old @night)
@@ -401,8 +403,8 @@ pub fn Game.hold_show(edit self) {
   if earned.visit is some(visit) { @stars = visit.stars_after(@stars) }
   tonight = @night
   @bookings.retain(booking => booking.night != tonight)
-  @offers.clear()
   @stock.run_for_a_night(@wall.sets())
   @night += 1
   @lots = auction.lots(@seed, @night, @wall.frame)
+  @offers = offers.on_morning(@seed, @night, @wall.frame)
 }

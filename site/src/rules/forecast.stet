@@ -1,0 +1,57 @@
+// How an offer or a booking would go if the player did nothing but open each night.
+import ./bookings { Booking, Visit, has_block }
+import ./game { Game }
+import ./moves
+import ./stock { Stock }
+import ./wall { Wall }
+
+pub table Outlook | title: Str {
+  on_course       | "On course"
+  wears_out       | "Wears out first"
+  not_ready       | "Not ready"
+}
+
+pub fn outlook(game: Game, booking: Booking) -> Outlook {
+  spec will_do =
+    has_block(booking, worn_by(game.stock, game.wall, booking.night - game.night), game.wall)
+  claim (result == :on_course) == will_do
+  claim (result == :wears_out) == (not will_do and has_block(booking, game.stock, game.wall))
+
+  if booking.is_met_by(stock_on(game, booking.night), game.wall) { return :on_course }
+  if booking.is_met_by(game.stock, game.wall) { :wears_out } else { :not_ready }
+}
+
+// The parts as they'll be when that night's show opens.
+pub fn stock_on(game: Game, night: Int) -> Stock {
+  claim result == worn_by(game.stock, game.wall, night - game.night)
+
+  var stock = copy game.stock
+  for _ in game.night..night { stock.run_for_a_night(game.wall.sets()) }
+  stock
+}
+
+pub spec fn worn_by(stock: Stock, wall: Wall, shows: Int) -> Stock {
+  if shows <= 0 { return stock }
+  var worn = worn_by(stock, wall, shows - 1)
+  worn.run_for_a_night(wall.sets())
+  worn
+}
+
+spec fn after_only_opening(game: Game, shows: Int) -> Game {
+  if shows <= 0 { return game }
+  var later = after_only_opening(game, shows - 1)
+  later.hold_show()
+  later
+}
+
+// If the player only opens each night, a booking is kept exactly when it was "On course".
+pub proof fn the_forecast_comes_true(game: Game, booking: Booking) {
+  require game.bookings.has(booking)
+  claim after_only_opening(game, booking.night - game.night).takings().visit
+    == Visit { booking, is_kept: outlook(game, booking) == :on_course }
+}
+
+// So the same goes for what an offer said before it was accepted.
+pub proof fn accepting_changes_no_forecast(game: Game, index: Int, booking: Booking) {
+  claim outlook(moves.after(game, :accept(index)), booking) == outlook(game, booking)
+}
