@@ -103,6 +103,42 @@ pub fn has_filled(frame: Frame, width: Int, height: Int, cells: [Cell]) -> Bool 
   false
 }
 
+// The cells of a block that aren't among `cells`.
+pub fn gaps(block: Stretch, frame: Frame, cells: [Cell]) -> List<Cell> {
+  claim every cell: Cell {
+    result.has(cell) == (frame.has(cell) and block.has(cell) and not cells.has(cell))
+  }
+
+  frame.cells().filter(cell => block.has(cell) and not cells.has(cell))
+}
+
+// The block of this size with the fewest gaps. On a tie the lowest wins, and then the leftmost.
+pub fn fullest(frame: Frame, width: Int, height: Int, cells: [Cell]) -> Stretch {
+  require 1 <= width <= frame.columns and 1 <= height <= frame.rows
+  claim is_placed(result, frame, width, height)
+  claim every other: Stretch {
+    if is_placed(other, frame, width, height) { is_as_full(result, other, frame, cells) }
+  }
+
+  var best = Stretch { right: width, top: height }
+  for bottom in 0..=frame.rows - height {
+    for left in 0..=frame.columns - width {
+      block = Stretch { left, right: left + width, bottom, top: bottom + height }
+      if gaps(block, frame, cells).size < gaps(best, frame, cells).size { best = block }
+    }
+  }
+
+  best
+}
+
+pub spec fn is_as_full(block: Stretch, other: Stretch, frame: Frame, cells: [Cell]) -> Bool {
+  (own, others) = (gaps(block, frame, cells).size, gaps(other, frame, cells).size)
+  own < others
+    or (own == others
+      and (block.bottom < other.bottom
+        or (block.bottom == other.bottom and block.left <= other.left)))
+}
+
 fn is_filled(stretch: Stretch, working: [Cell]) -> Bool {
   claim result == every cell: Cell {
     if stretch.has(cell) { working.has(cell) }
