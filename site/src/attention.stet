@@ -7,6 +7,7 @@ pub table Pane | title: Str {
   bench        | "Bench"
   cable        | "Cable"
   drawers      | "Drawers"
+  bookings     | "Bookings"
 }
 
 pub var pane = Pane.auction

@@ -95,6 +95,12 @@ pub fn place_bid(index: Int, bid: Bid) {
   sound.play(if @game.lots[index].outcome == :won { :won } else { :lost })
 }
 
+pub fn accept(index: Int) {
+  if not make_move(:accept(index)) { return }
+  @history.clear()
+  sound.play(:won)
+}
+
 pub fn build() {
   if not make_move(:build) { return }
   @history.clear()

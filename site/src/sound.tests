@@ -1,7 +1,7 @@
 import test_tabs { BrowserTab, css, open_tab }
 import ./rules/auction { Lot }
-import ./rules/fixtures { game_with, tv }
-import ./visits { cell, open_game, saved_game }
+import ./rules/fixtures { booking, game_with, offered, tv }
+import ./visits { cell, open_bookings, open_game, saved_game }
 
 shared type FakeSpeaker { heard: List<Cue> = [], is_playing: Bool = false }
 
@@ -47,6 +47,11 @@ test "a job, a won bid, a lost bid, a new frame and a show each sound, whatever 
   tab.set_reduced_motion(each(false, true))
   play_a_day(tab)
   expect Speaker.heard == [:clunk, :won, :lost, :won, :show]
+}
+
+test "a booking sounds like a won bid" {
+  open_bookings(offered(booking(:coach, 3, 2))).click(css("#accept-0"))
+  expect Speaker.heard == [:won]
 }
 
 test "nothing sounds while Mute is on, even after a reload" {

@@ -41,3 +41,14 @@ pub fn saved_game(tab: BrowserTab) -> Game {
   text = tab.stored(:local, "tower") else panic("no game is saved")
   json.try_decode<Game>(text) else panic("the saved game can't be read")
 }
+
+pub fn open_bookings(game: Game, is_phone: Bool = false) -> BrowserTab {
+  tab = open_game(game, is_phone: is_phone)
+  tab.click(css("#tab-bookings"))
+  tab
+}
+
+pub fn pass_the_night(tab: BrowserTab) {
+  tab.click("Open for the night")
+  tab.click("Skip to morning")
+}

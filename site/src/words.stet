@@ -1,4 +1,5 @@
-// How the page describes sets, parts and money.
+// How the page describes sets, parts, bookings and money.
+import ./rules/bookings { Booking, Party }
 import ./rules/parts { Grade, Kind, Model, Part }
 import ./rules/report { Report }
 import ./rules/screens { Screen }
@@ -62,6 +63,33 @@ pub fn diagnosis(stock: Stock, chain: [Screen], set: Int) -> Text {
   others = if culprits.size > 1 { " and {culprits.size - 1} more" } else { "" }
   "{own} The signal is spoiled upstream, by {set_name(stock, first.set)}{others}."
 }
+
+pub table party_name(party: Party) -> Str {
+  :coach => "Coach party"
+  :film_crew => "Film crew"
+  :collectors(_) => "Collectors' club"
+}
+
+// Such as "3 × 2 working screens".
+pub fn demand(booking: Booking) -> Text {
+  quality = match booking.party {
+    :coach => "working"
+    :film_crew => "flawless"
+    :collectors(make) => "working {make.title}"
+  }
+
+  "{booking.width} × {booking.height} {quality} screens"
+}
+
+pub fn how_soon(night: Int, tonight: Int) -> Text {
+  match night - tonight {
+    0 => "tonight"
+    1 => "tomorrow"
+    else => "in {night - tonight} nights"
+  }
+}
+
+pub fn stars(count: Int) -> Text { if count == 0 { "no stars" } else { count.with_noun("star", "stars") } }
 
 pub fn morning_news(report: Report) -> Text {
   var losses = List<Text>()

@@ -32,3 +32,5 @@
 
 .legend { display: flex; flex-wrap: wrap; gap: 0 0.6rem; color: var(--muted-foreground); font-size: 0.75rem }
 .legend span { display: inline-flex; align-items: center; gap: 0.15rem }
+
+.star-row { color: var(--gold); font-size: 1.2em; letter-spacing: 0.08em }

@@ -1,6 +1,7 @@
 // Small pictures of sets and parts, which all the workshop's panes use.
 import icons { Icon }
 import ../play
+import ../rules/bookings { most_stars }
 import ../rules/chores
 import ../rules/parts { Kind, Model, Part }
 import ../words
@@ -61,4 +62,9 @@ pub view Legend() {
     }
     <span>"Numbers are % worn. A ring marks a part that your wall needs."</span>
   </p>
+}
+
+// This is only a picture, so the words beside it have to give the number.
+pub view StarRow(stars: Int) {
+  <span class="star-row" aria-hidden="true">"{"★".repeat(stars)}{"☆".repeat(most_stars - stars)}"</span>
 }

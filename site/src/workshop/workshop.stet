@@ -6,6 +6,7 @@ import ../play
 import ../rules/chores
 import ./auction_room { AuctionRoom }
 import ./bench { Bench }
+import ./booking_desk { BookingDesk }
 import ./chain { Chain }
 import ./drawers { Drawers }
 
@@ -16,6 +17,7 @@ fn waiting_in(pane: Pane) -> Int {
     :bench => play.game.floor().size
     :cable => play.screens.count(screen => screen.grades.signal != :good)
     :drawers => play.game.stock.ids_in(:drawer).size
+    :bookings => play.game.offers.size
   }
 }
 
@@ -39,6 +41,7 @@ pub view Workshop() {
         :bench => <Bench/>
         :cable => <Chain/>
         :drawers => <Drawers/>
+        :bookings => <BookingDesk/>
       }
     </tabs.Panel>
     <Tools/>
