@@ -52,8 +52,8 @@
 .workshop[inert] { opacity: 0.35 }
 .workshop :is(p, ul, h2, h3) { margin: 0 }
 .workshop [role="tablist"] { flex: none; gap: 0; margin: 0 }
-.workshop [role="tab"] { flex: 1 1 auto; gap: 0.3rem; height: 3.1rem; padding-inline: 0.3rem }
-.count { padding: 0 0.4rem; border-radius: 1rem; background: var(--accent); color: var(--gold); font-size: 0.75rem }
+.workshop [role="tab"] { flex: 1 1 auto; gap: 0.2rem; height: 3.1rem; padding-inline: 0.15rem; font-size: 0.85rem }
+.count { padding: 0 0.3rem; border-radius: 1rem; background: var(--accent); color: var(--gold); font-size: 0.75rem }
 .tools { display: grid; grid-template-columns: 2fr 1fr; gap: 0.5rem; padding: 0.6rem 0.75rem; border-top: 1px solid var(--border) }
 .pane { display: flex; flex: 1; flex-direction: column; gap: 0.6rem; margin: 0; padding: 0.75rem; overflow-y: auto }
 .pane > * { flex: none }
@@ -68,9 +68,9 @@
 .set-row { display: flex; align-items: center; gap: 0.25rem; font-size: 0.88rem }
 .set-row .name { flex: 1; margin-left: 0.25rem; text-align: left }
 
-.is-good { color: var(--good) }
-.is-tired { color: var(--tired) }
-.is-dead, .is-missing { color: var(--dead) }
+.is-good, .is-on_course { color: var(--good) }
+.is-tired, .is-wears_out { color: var(--tired) }
+.is-dead, .is-missing, .is-not_ready { color: var(--dead) }
 .is-untested { color: var(--muted-foreground) }
 
 /* On a narrow screen the workshop goes under the wall, and the whole page scrolls. */
@@ -81,4 +81,9 @@
   .top-bar select { order: 1; width: 100% }
   .workshop { border-left: 0 }
   .tools { position: sticky; bottom: 0; z-index: 5; background: var(--background) }
+}
+
+/* Five tabs fit a phone only with their counts under their names. */
+@media (width < 28rem) {
+  .workshop [role="tab"] { flex-direction: column; justify-content: start; gap: 0; padding-block: 0.4rem 0 }
 }

@@ -41,7 +41,7 @@ view Page() {
   <main
     class="dark yard"
     on.keydown.escape={
-      if carrying.carried is none { attention.let_go() } else { carrying.let_go() }
+      if carrying.carried is none { attention.step_back() } else { carrying.let_go() }
     }
     on.touchmove={if carrying.carried is not none { event.prevent_default() }}
   >

@@ -4,10 +4,14 @@ import ./rules/parts { Grade, Kind, Model, Part }
 import ./rules/report { Report }
 import ./rules/screens { Screen }
 import ./rules/stock { Stock }
+import ./rules/stretch { Stretch }
+import ./rules/wall { Cell }
 
 pub fn dollars(amount: Int) -> Text { "${amount.with_commas()}" }
 
 pub fn set_name(stock: Stock, set: Int) -> Text { "{stock.cabinets[set].model.title} #{set + 1}" }
+
+pub fn cell_name(cell: Cell) -> Text { "Row {cell.row + 1}, column {cell.column + 1}" }
 
 pub fn wear(part: Part) -> Text {
   if part.grade() == :dead { "dead" } else { "{part.grade().name}, {part.wear}% worn" }
@@ -79,6 +83,28 @@ pub fn demand(booking: Booking) -> Text {
   }
 
   "{booking.width} × {booking.height} {quality} screens"
+}
+
+// Such as "row 1, columns 2 to 4".
+pub fn block_name(block: Stretch) -> Text {
+  "{span("row", block.bottom, block.top)}, {span("column", block.left, block.right)}"
+}
+
+fn span(noun: Str, from: Int, past: Int) -> Text {
+  if past == from + 1 { "{noun} {past}" } else { "{noun}s {from + 1} to {past}" }
+}
+
+// `grade` is the one that the part will have on the night.
+pub fn blame(stock: Stock, set: Int, kind: Kind, grade: Grade) -> Text {
+  state = if stock.fitted(set, kind) is none {
+    "is missing"
+  } else if stock.grade(set, kind) == grade {
+    "is {grade.name}"
+  } else {
+    "will be {grade.name}"
+  }
+
+  "{set_name(stock, set)}: its {kind.noun} {state}"
 }
 
 pub fn how_soon(night: Int, tonight: Int) -> Text {

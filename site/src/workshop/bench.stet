@@ -54,7 +54,7 @@ view OpenSet(set: Int) {
   live model = play.game.stock.cabinets[set].model
 
   <section class="tray open-set" aria-label="The open set">
-    <header class="set-row" id="open-set">
+    <header class="set-row" id="open-set" tabindex="-1">
       <Thumbnail model={@model}/>
       <h2 class="name">
         {words.set_name(play.game.stock, set)}

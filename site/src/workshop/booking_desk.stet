@@ -1,10 +1,12 @@
 // The morning's offers and the nights that are booked, each with its forecast.
+import ../attention
 import ../play
 import ../rules/bookings { Booking }
 import ../rules/forecast
 import ../rules/offers
+import ../rules/shortfall { Cause, Shortfall }
 import ../words { dollars }
-import ./badges { StarRow }
+import ./badges { KindIcon, StarRow }
 
 pub view BookingDesk() {
   <p class="note">
@@ -46,18 +48,72 @@ pub view BookingDesk() {
 
 view Card(booking: Booking, id: HtmlName, children: view()) {
   live outlook = forecast.outlook(play.game, booking)
+  live is_chosen = attention.chosen_booking == booking
 
   <li class="booking">
-    <div class="summary" id={id} tabindex="-1">
+    <button
+      class="plain summary"
+      id={id}
+      aria-pressed={@is_chosen}
+      on.click={attention.toggle_booking(booking)}
+    >
       <b>{words.party_name(booking.party)}</b>
-      <span class="outlook {@outlook.name}">{@outlook.title}</span>
+      <span class="outlook is-{@outlook.name}">{@outlook.title}</span>
       <span class="demand">{words.demand(booking)}</span>
       <span class="fee">"Fee {dollars(booking.fee())}"</span>
       <span class="date">
         "Night {booking.night}, {words.how_soon(booking.night, play.game.night)}"
       </span>
-    </div>
+      <span class="prompt" aria-hidden="true">
+        if @is_chosen { "Hide" } else { "Show on the wall" }
+      </span>
+    </button>
     children()
+    if @is_chosen and attention.outlined is some(found) {
+      <Causes found={found} night={booking.night}/>
+    }
+  </li>
+}
+
+view Causes(found: Shortfall, night: Int) {
+  live how_many = if found.cells.is_empty() {
+    "no cell"
+  } else {
+    found.cells.size.with_noun("cell", "cells")
+  }
+
+  <div class="causes">
+    <p class="note">
+      "In the best block ({words.block_name(found.block)}), {@how_many} would fall short on night {night}."
+    </p>
+    <ul>
+      for cause in found.causes key cause { <CauseRow cause={cause}/> }
+    </ul>
+  </div>
+}
+
+// The button that was pressed goes with this pane, so the focus has to be given somewhere else.
+fn open_at_the_bench(set: Int, focus: HtmlName) {
+  attention.choose(set)
+  Window.focus(focus)
+}
+
+view CauseRow(cause: Cause) {
+  live stock = play.game.stock
+
+  <li>
+    match cause {
+      :empty(cell) => "{words.cell_name(cell)} is empty"
+      :wrong_make(set) => <button class="small" on.click={open_at_the_bench(set, "open-set")}>
+        "{words.set_name(@stock, set)} is the wrong make"
+      </button>
+      :part(set, kind, grade) => <button
+        class="small is-{grade.name}"
+        on.click={open_at_the_bench(set, "socket-{kind.name}")}
+      >
+        <KindIcon kind={kind}/>{words.blame(@stock, set, kind, grade)}
+      </button>
+    }
   </li>
 }
 

@@ -17,13 +17,15 @@ test "an offer gives its terms, and accepting it saves a booking that lasts thro
     "Fee $24",
     "Night 7, in 2 nights",
   ]
-  expect tab.texts(css("#offers .summary > *")) == terms and tab.is_visible("No night is booked.")
+  expect tab.texts(css("#offers .summary > :not(.prompt)")) == terms
+    and tab.is_visible("No night is booked.")
   tab.click("Accept, for a $12 deposit")
   expect cash(tab) == "$8" and saved_game(tab) == moves.after(start, :accept(0))
   expect tab.is_focused(css("#booking-7"))
   tab.reload()
   tab.click(css("#tab-bookings"))
-  expect tab.texts(css("#booked .summary > *")) == terms and tab.count(css("#offers li")) == 0
+  expect tab.texts(css("#booked .summary > :not(.prompt)")) == terms
+    and tab.count(css("#offers li")) == 0
 }
 
 test "bookings are listed by their nights, each with its own forecast" {

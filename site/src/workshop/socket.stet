@@ -9,7 +9,7 @@ pub view Socket(set: Int, kind: Kind) {
   live stock = play.game.stock
   live fitted = @stock.fitted(set, kind)
 
-  <li id="socket-{kind.name}">
+  <li id="socket-{kind.name}" tabindex="-1">
     <div class="heading">
       <KindIcon kind={kind}/>
       <b>{kind.title}</b>
