@@ -1,8 +1,8 @@
 import json
 import test_tabs { css, open_blank_tab, open_tab, wait }
-import ./rules/fixtures { game_with, tv }
+import ./rules/fixtures { booking, game_with, tv }
 import ./rules/game { Game }
-import ./visits { cash, cell, open_game, saved_game }
+import ./visits { cash, cell, open_game, pass_the_night, saved_game }
 
 with test_tabs
 
@@ -47,6 +47,16 @@ test "the finale comes once, after the first show with all 35 screens" {
   tab.click("Open for the night")
   tab.click("Skip to morning")
   expect not tab.is_visible("Keep it running") and cash(tab) == "$636"
+}
+
+test "the finale shows the stars, and the report promises no sixth" {
+  set_time_limit(120s)
+  coach = booking(:coach, 5, 7, night: 5)
+  tab = open_game(game_with([tv(); 35], frame: :tower, night: 5, bookings: [coach], stars: 5))
+  pass_the_night(tab)
+  expect cash(tab) == "$703" and tab.has_text(css("dialog"), "★★★★★ Your tower has 5 stars.")
+  expect tab.texts(css("#report"))
+    == ["Night 5 took $703. The coach party got its block and paid $210 of that. Nothing wore out."]
 }
 
 test "a reload during the finishing show doesn't lose the finale" {

@@ -7,6 +7,11 @@ pub view BoxOffice() {
   live stretch = play.tonight.stretch
 
   <section class="box-office" aria-label="Box office">
+    <p id="warning" role="status">
+      if play.tonight.visit is some(visit) and not visit.is_kept {
+        {words.warning(visit, play.game.stars)}
+      }
+    </p>
     <dl>
       <div><dt>"Picture"</dt><dd>"{@stretch.width()} × {@stretch.height()}"</dd></div>
       <div>
@@ -14,6 +19,9 @@ pub view BoxOffice() {
         <dd>"{dollars(play.tonight.admission())} × {play.tonight.cars} cars"</dd>
       </div>
       <div><dt>"Tips"</dt><dd>{dollars(play.tonight.tips)}</dd></div>
+      if play.tonight.visit is some(visit) {
+        <div><dt>"Booking"</dt><dd>{dollars(visit.payment())}</dd></div>
+      }
       <div class="total"><dt>"Tonight"</dt><dd>{dollars(play.tonight.total())}</dd></div>
     </dl>
     if next_frame(play.game.wall.frame) is some(next) { <BuildButton frame={next} key={next}/> }
@@ -27,7 +35,7 @@ pub view BoxOffice() {
 view BuildButton(frame: Frame) {
   <button
     aria-disabled={play.is_showing or not play.game.can_build()}
-    data-tip="{frame.title}: draws {frame.cars} cars a night, and comes with a new tape"
+    data-tip="{frame.title}: draws {frame.cars + play.game.stars} cars a night, and comes with a new tape"
     on.click={play.build()}
   >
     "Build {frame.columns} × {frame.rows} for {dollars(frame.price)}"

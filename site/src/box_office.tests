@@ -1,6 +1,7 @@
 import test_tabs { BrowserTab, css, wait }
-import ./rules/fixtures { game_with, tv }
-import ./visits { cash, cell, color_under, open_game }
+import ./rules/fixtures { booking, game_with, offered, tv }
+import ./rules/game { Game }
+import ./visits { cash, cell, color_under, open_bookings, open_game, pass_the_night, saved_game }
 
 with test_tabs
 
@@ -80,6 +81,71 @@ test "a double click builds one frame" {
   tab = open_game(game_with([tv()], cash: 500))
   tab.double_click("Build 4 × 3 for $50")
   expect cash(tab) == "$450"
+}
+
+fn figures(tab: BrowserTab) -> List<Text> { tab.texts(css(".box-office dd")) }
+fn warning(tab: BrowserTab) -> Text { tab.texts(css("#warning")).join("") }
+
+// Accepts the one offer on night 5, and plays on to the morning of night 7.
+fn book_night_7(game: Game) -> BrowserTab {
+  tab = open_bookings(game)
+  tab.click(css("#accept-0"))
+  for _ in 5..7 {
+    expect figures(tab).size == 4 and warning(tab) == ""
+    pass_the_night(tab)
+  }
+
+  tab
+}
+
+test "Tonight includes a booking, which is paid once even if its show is reloaded" {
+  set_time_limit(120s)
+  tab = book_night_7(offered(booking(:coach, 3, 2)))
+  expect cash(tab) == "$74" and warning(tab) == ""
+  expect figures(tab) == ["3 × 2", "$6 × 4 cars", "$9", "$36", "$69"]
+  tab.click("Open for the night")
+  if each(false, true) {
+    tab.reload()
+  } else {
+    wait(6s)
+    expect tab.is_visible(
+      "Night 7 took $69. The coach party got its block and paid $36 of that, and you earned a star. Nothing wore out."
+    )
+  }
+
+  expect cash(tab) == "$143" and saved_game(tab).stars == 1
+  expect figures(tab) == ["3 × 2", "$6 × 5 cars", "$9", "$39"]
+  expect tab.attribute("Build 4 × 3 for $50", "data-tip")
+    == "Pallet rack: draws 6 cars a night, and comes with a new tape"
+}
+
+test "the box office warns of a miss, and the morning says what it cost" {
+  set_time_limit(120s)
+  (stars, total, loss, morning, fares) = each(
+    (0, "$27", "your $12 deposit", "$101", "$6 × 4 cars"),
+    (3, "$45", "your $12 deposit and 2 stars", "$155", "$6 × 5 cars"),
+  )
+
+  tab = book_night_7(offered(booking(:film_crew, 2, 2), signal: 54, stars: stars))
+  expect figures(tab)[3] == "$0" and figures(tab)[4] == total
+  expect warning(tab)
+    == "Tonight's film crew wants 2 × 2 flawless screens. Open now, and you'll miss it and lose {loss}."
+  pass_the_night(tab)
+  expect tab.is_visible(
+    "Night 7 took {total}. The film crew booed, and you lost {loss}. Nothing wore out."
+  )
+  expect cash(tab) == morning and figures(tab)[1] == fares and warning(tab) == ""
+}
+
+test "the warning goes as soon as a job would keep the booking, and fits a phone" {
+  hung = [tv(signal: 60)] + List.filled(34, tv())
+  game = game_with(hung, frame: :tower, night: 7, bookings: [booking(:film_crew, 5, 6)], stars: 5)
+  tab = open_game(game, is_phone: true)
+  expect warning(tab) != "" and not tab.overflows_horizontally(css("html"))
+  tab.click(css("#tab-cable"))
+  tab.click("Send Orbit Pop #1 to the end")
+  expect warning(tab) == "" and figures(tab) == ["5 × 7", "$35 × 13 cars", "$37", "$270", "$762"]
+  expect not tab.overflows_horizontally(css("html"))
 }
 
 // Which of some points on the sign's digit are lit.

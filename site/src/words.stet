@@ -1,5 +1,5 @@
 // How the page describes sets, parts, bookings and money.
-import ./rules/bookings { Booking, Party }
+import ./rules/bookings { Booking, Party, Stars, Visit }
 import ./rules/parts { Grade, Kind, Model, Part }
 import ./rules/report { Report }
 import ./rules/screens { Screen }
@@ -128,7 +128,30 @@ pub fn morning_news(report: Report) -> Text {
   }
 
   wear = if losses.is_empty() { "Nothing wore out" } else { losses.join(" and ") }
-  "Night {report.night} took {dollars(report.earned)}. {wear}."
+  booking = report.visit.map(visit => " {outcome(visit, report.stars_gained)}") else ""
+  "Night {report.night} took {dollars(report.earned)}.{booking} {wear}."
+}
+
+fn outcome(visit: Visit, stars_gained: Int) -> Text {
+  party = party_name(visit.booking.party).lower_ascii()
+  if not visit.is_kept {
+    return "The {party} booed, and you lost {forfeit(visit.booking, -stars_gained)}."
+  }
+
+  star = if stars_gained > 0 { ", and you earned a star" } else { "" }
+  "The {party} got its block and paid {dollars(visit.payment())} of that{star}."
+}
+
+// What the box office says of a booking that would be missed.
+pub fn warning(visit: Visit, held: Stars) -> Text {
+  party = party_name(visit.booking.party).lower_ascii()
+  loss = forfeit(visit.booking, held - visit.stars_after(held))
+  "Tonight's {party} wants {demand(visit.booking)}. Open now, and you'll miss it and lose {loss}."
+}
+
+fn forfeit(booking: Booking, stars_lost: Int) -> Text {
+  deposit = "your {dollars(booking.deposit())} deposit"
+  if stars_lost > 0 { "{deposit} and {stars(stars_lost)}" } else { deposit }
 }
 
 fn listed(items: [Str]) -> Text {

@@ -1,8 +1,9 @@
 // What the player is told on the morning after a show.
+import ./bookings { Visit }
 import ./game { Game }
 import ./parts { Grade }
 
-pub data Report { night: Int, earned: Int, newly_tired: Int, newly_dead: Int }
+pub data Report { night: Int, earned: Int, newly_tired: Int, newly_dead: Int, visit: Visit?, stars_gained: Int }
 
 // `after` is `before`, one show later.
 pub fn Report.new(before: Game, after: Game) -> Report {
@@ -11,6 +12,8 @@ pub fn Report.new(before: Game, after: Game) -> Report {
     earned: after.cash - before.cash,
     newly_tired: newly(:tired, before, after),
     newly_dead: newly(:dead, before, after),
+    visit: before.takings().visit,
+    stars_gained: after.stars - before.stars,
   }
 }
 
