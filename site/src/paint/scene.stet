@@ -8,6 +8,7 @@ import ./desert
 import ./fireworks
 import ./frame
 import ./layout { Area }
+import ./parking { Parking }
 import ./picture { Picture }
 import ./props
 import ./sets
@@ -50,12 +51,16 @@ pub fn paint(pen: Pen, edit picture: Picture, scene: Scene, seconds: F64, played
 }
 
 fn paint_show(pen: Pen, scene: Scene, progress: F64, is_still: Bool) {
-  claim before visitors.audience(_, _, cars, admission, _, _) {
-    cars == scene.takings.cars and admission == scene.takings.admission()
+  claim before visitors.audience(_, parking, admission, _, _) {
+    parking.cars.size == scene.takings.cars and admission == scene.takings.admission()
   }
 
+  claim before visitors.bus(_, _, visit, _, _) { scene.takings.visit == visit }
+
   area = layout.wall_area(scene.game.wall.frame)
-  visitors.audience(pen, area, scene.takings.cars, scene.takings.admission(), progress, is_still)
+  parked = Parking(area, scene.takings.cars, scene.takings.visit is not none)
+  visitors.audience(pen, parked, scene.takings.admission(), progress, is_still)
+  if scene.takings.visit is some(visit) { visitors.bus(pen, parked.bus, visit, progress, is_still) }
   if not is_still {
     visitors.tossed_coins(pen, area, scene.takings.tips, progress)
   }

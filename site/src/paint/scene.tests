@@ -1,6 +1,7 @@
 // What a show looks like, read back from the canvas's pixels.
 import test_tabs { BrowserTab, TestColor, css, wait }
-import ../rules/fixtures { game_with, tv }
+import ../rules/bookings { Booking }
+import ../rules/fixtures { booking, game_with, tv }
 import ../rules/moves
 import ../rules/wall { Frame }
 import ../visits { brightness, cash, open_game, saved_game, vividness }
@@ -9,6 +10,7 @@ with test_tabs
 
 const tail_light = TestColor { r: 255, g: 122, b: 107, a: 255 }
 const fare_ink = TestColor { r: 255, g: 224, b: 138, a: 255 }
+const coach_paint = TestColor { r: 232, g: 160, b: 44, a: 255 }
 const coin = TestColor { r: 255, g: 207, b: 77, a: 255 }
 
 // A tab, and the frame that sets the scale of its scene.
@@ -215,4 +217,65 @@ test "a wall whose only set is dead gets the same jeers as an empty one" {
   expect jeers.size == 8 and jeers == fares_in(game_with([]), true)
   one_dollar = fares_in(game_with([tv()]), true)
   expect not jeers.any(jeer => one_dollar.has(jeer))
+}
+
+fn booked(built: Frame, tonight: Booking, stars: Int = 0) -> Game {
+  game_with(built.cells().map(_ => tv()), frame: built, night: 7, bookings: [tonight], stars: stars)
+}
+
+// The shape of the writing over a place in a crowd.
+fn Visit.tag_over(self, spot: (F64, F64)) -> List<Bool> {
+  @colors(Area(spot.0 - 36, spot.1 - 74, 72, 24), 2).map(ink => ink == fare_ink)
+}
+
+test "a still show has thirteen cars and a bus, each under a fare that nothing covers" {
+  set_time_limit(240s)
+  show = open_show(booked(:tower, booking(:coach, 5, 7), stars: 5), true)
+  wait(500ms)
+  still = show.whole_scene()
+  parked = Parking(layout.wall_area(:tower), 13, true)
+  expect parked.cars.all(((x, y)) => show.colors(Area(x - 25, y - 18, 1, 1), 1) == [tail_light])
+  expect show.colors(Area(parked.bus.0, parked.bus.1 - 12, 1, 1), 1) == [coach_paint]
+
+  // The same words fall on the pixels a little differently in each place.
+  inks = parked.cars.map(spot => show.tag_over(spot).count(is_inked => is_inked))
+  expect inks.all(ink => ink > 30) and is_written(show.tag_over(parked.bus))
+  wait(4s)
+  expect show.whole_scene() == still
+}
+
+// What's over the bus, and over each of the four cars.
+fn tags_for(tonight: Booking, is_still: Bool) -> (List<Bool>, List<List<Bool>>) {
+  show = open_show(booked(:crates, tonight), is_still)
+  wait(2.5s)
+  parked = Parking(layout.wall_area(:crates), 4, true)
+  tags = (show.tag_over(parked.bus), parked.cars.map(spot => show.tag_over(spot)))
+  show.tab.close()
+  tags
+}
+
+test "the bus shows its own payment, and the cars' fares don't depend on it" {
+  set_time_limit(240s)
+  is_still = each(false, true)
+  (bus, cars) = tags_for(booking(:coach, 3, 2), is_still)
+  expect is_written(bus) and cars.count(is_written) == if is_still { 4 } else { 2 }
+
+  // A film crew's 2 × 2 pays $36 too, and its 3 × 2 pays $54.
+  expect tags_for(booking(:film_crew, 2, 2), is_still) == (bus, cars)
+  (dearer, same_cars) = tags_for(booking(:film_crew, 3, 2), is_still)
+  expect is_written(dearer) and dearer != bus and same_cars == cars
+}
+
+test "a missed booking's bus jeers, whatever its fee" {
+  set_time_limit(240s)
+  (jeer, _) = tags_for(booking(:collectors(:kuro), 1, 1), true)
+  expect is_written(jeer) and jeer == tags_for(booking(:collectors(:kuro), 3, 2), true).0
+  expect jeer != tags_for(booking(:collectors(:orbit), 1, 1), true).0
+}
+
+test "a star brings one more car to the show" {
+  set_time_limit(120s)
+  show = open_show(game_with([tv(); 6], stars: 1), true)
+  wait(500ms)
+  expect show.fares().map(is_written) == [true; 5]
 }

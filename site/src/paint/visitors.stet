@@ -1,6 +1,8 @@
-// The traffic that goes by, and the cars that stop for a show.
+// The traffic that goes by, and the cars and the bus that stop for a show.
 import browser
+import ../rules/bookings { Party, Visit }
 import ./layout { Area, road }
+import ./parking { Parking, Spot }
 import ./props
 import ./shapes { Pen, at, box, disc, glow, label, oval, polygon, scatter, wave }
 
@@ -30,21 +32,41 @@ pub fn passing_car(pen: Pen, seen: Area, seconds: F64) {
 
 // The cars pull in one by one, and each pays as it parks. `progress` runs from 0 to 1 over the
 // show. No moment of it has all the fares in plain sight, so a still scene gives them one age.
-pub fn audience(pen: Pen, sets: Area, cars: Int, admission: Int, progress: F64, is_still: Bool) {
+pub fn audience(pen: Pen, parking: Parking, admission: Int, progress: F64, is_still: Bool) {
   // Whatever is written over a car is the admission, or a jeer if that's nothing.
   claim before label(_, text, _, _, _, _) {
     text == if admission == 0 { "Boo!" } else { "+${admission}" }
   }
 
-  for i in 0..cars {
-    since_arrival = progress - 0.04 - 0.36 * F64(i * 7 % cars) / F64(cars)
-    parked = eased(since_arrival / 0.12) - eased((progress - 0.88) / 0.12)
-    x = ((F64(i) + 0.5) / F64(cars) - 0.5) * (sets.width + 70)
-    at(pen, x, 240 - parked * (128 + 10 * F64(i % 2)), () => {
+  cars = parking.cars.size
+  for i, spot in parking.cars {
+    // A prime that's larger than any crowd gives each car a turn of its own.
+    since_arrival = progress - 0.04 - 0.36 * F64(i * 127 % cars) / F64(cars)
+    pull_in(pen, spot, since_arrival, progress, () => {
       parked_car(pen, paints[i % paints.size], wave(progress * 6 + scatter(i, 1)))
-      fare(pen, admission, if is_still { still_fare_age } else { (since_arrival - 0.12) / 0.3 })
+      age = if is_still { still_fare_age } else { (since_arrival - 0.12) / 0.3 }
+      fare(pen, admission, age, parking.has_two_rows)
     })
   }
+}
+
+// The bus comes early, and its verdict stays up for most of the show.
+pub fn bus(pen: Pen, spot: Spot, visit: Visit, progress: F64, is_still: Bool) {
+  // A party pays no admission, so all that's written over its bus is what its booking pays.
+  claim before label(_, text, _, _, _, _) {
+    text == if visit.is_kept { "+${visit.booking.fee() + visit.booking.deposit()}" } else { "Boo!" }
+  }
+
+  pull_in(pen, spot, progress - 0.1, progress, () => {
+    parked_bus(pen, livery(visit.booking.party))
+    age = if is_still { still_fare_age } else { (progress - 0.22) / 0.66 }
+    fare(pen, visit.payment(), age, true)
+  })
+}
+
+fn pull_in(pen: Pen, spot: Spot, since_arrival: F64, progress: F64, draw: fn()) {
+  parked = eased(since_arrival / 0.12) - eased((progress - 0.88) / 0.12)
+  at(pen, spot.0, 240 - parked * (240 - spot.1), draw)
 }
 
 fn eased(amount: F64) -> F64 { 1 - (1 - amount.clamp(0, 1)).powi(2) }
@@ -68,10 +90,43 @@ fn parked_car(pen: Pen, color: Str, nod: F64) {
   }
 }
 
-fn fare(pen: Pen, admission: Int, age: F64) {
+table livery(party: Party) -> Str {
+  :coach => "#e8a02c"
+  :film_crew => "#d8dbe6"
+  :collectors(_) => "#3fa36b"
+}
+
+// A bus from the side, with a head at each window.
+fn parked_bus(pen: Pen, color: Str) {
+  oval(pen, 0, 0, 72, 5, "rgb(5 3 12 / 0.6)")
+  box(pen, Area(-68, -48, 136, 42), color, radius: 8)
+  box(pen, Area(-68, -21, 136, 4), "rgb(12 8 36 / 0.55)")
+  for window in 0..6 {
+    x = -62 + 21 * F64(window)
+    box(pen, Area(x, -43, 18, 17), "#9fdcf5", radius: 2)
+    disc(pen, x + 9, -31, 5, "#171126")
+  }
+
+  for wheel in [-42.0, 42] {
+    disc(pen, wheel, -8, 9, "#07060c")
+    disc(pen, wheel, -8, 3.5, "#9a94a8")
+  }
+
+  glow(pen, 67, -13, 12, "255 240 180", 0.8)
+}
+
+// In a crowd, a fare is larger and has a dark tag behind it, and has less room to rise.
+fn fare(pen: Pen, amount: Int, age: F64, is_crowded: Bool) {
   if not (0 < age < 1) { return }
-  text = if admission == 0 { "Boo!" } else { "+${admission}" }
-  label(pen, text, 0, -58 - 22 * age, 20, "rgb(255 224 138 / {min(4 * (1 - age), 1.0)})")
+  text = if amount == 0 { "Boo!" } else { "+${amount}" }
+  opacity = min(4 * (1 - age), 1.0)
+  (y, size) = if is_crowded { (-61 - 6 * age, 24.0) } else { (-58 - 22 * age, 20.0) }
+  if is_crowded {
+    width = 4 + 18 * F64(text.size)
+    box(pen, Area(-width / 2, y - 14, width, 26), "rgb(16 11 30 / {0.85 * opacity})", radius: 7)
+  }
+
+  label(pen, text, 0, y, size, "rgb(255 224 138 / {opacity})")
 }
 
 pub fn tossed_coins(pen: Pen, sets: Area, coins: Int, progress: F64) {
