@@ -1,7 +1,8 @@
 // What stands around the wall: the sign, the tip jar, the tape deck and the scrap bin.
 import browser
+import ../rules/bookings { most_stars }
 import ./layout { Area, ground }
-import ./shapes { Pen, at, box, disc, glow, label, line, oval, polygon, scatter, stroke }
+import ./shapes { Pen, at, box, disc, glow, label, line, oval, polygon, scatter, stroke, wave }
 
 // A string of chasing bulbs, which marks the rectangle that visitors pay for.
 pub fn marquee(pen: Pen, area: Area, seconds: F64) {
@@ -19,7 +20,7 @@ pub fn marquee(pen: Pen, area: Area, seconds: F64) {
 }
 
 // `sets` is the area of the wall.
-pub fn sign(pen: Pen, sets: Area, admission: Int) {
+pub fn sign(pen: Pen, sets: Area, admission: Int, stars: Int) {
   at(pen, sets.right() + 64, ground, () => {
     line(pen, [(0, 0), (0, -130)], "#4d4260", 5)
     glow(pen, 0, -160, 85, "255 90 150", 0.3)
@@ -28,7 +29,20 @@ pub fn sign(pen: Pen, sets: Area, admission: Int) {
     label(pen, "SEE IT!", 0, -185, 14, "#ffa6c9")
     label(pen, if admission == 0 { "FREE" } else { "${admission}" }, 0, -159, 29, "#ffe08a")
     label(pen, "PER CAR", 0, -134, 11.5, "#7fe9e0")
+    box(pen, Area(-54, -229, 108, 26), "#1b1230", radius: 9)
+    stroke(pen, "#ff6fa8", 2)
+    for i in 0..most_stars { star(pen, 20 * F64(i - 2), -215, i < stars) }
   })
+}
+
+fn star(pen: Pen, x: F64, y: F64, is_lit: Bool) {
+  points = List.filled_by(10, i => {
+    (turn, reach) = (F64(i) / 10, if i % 2 == 0 { 10.0 } else { 4.4 })
+    (x + reach * wave(turn), y - reach * wave(turn + 0.25))
+  })
+
+  if is_lit { glow(pen, x, y, 17, "255 215 90", 0.55) }
+  polygon(pen, points, if is_lit { "#ffd84d" } else { "#453a5c" })
 }
 
 pub fn jar_mouth(sets: Area) -> (F64, F64) { (sets.right() + 48, ground - 24) }

@@ -70,7 +70,7 @@ fn paint_yard(pen: Pen, scene: Scene, seconds: F64) {
   area = layout.wall_area(scene.game.wall.frame)
   reach = 90 + 85 * F64(scene.takings.admission()).sqrt()
   shapes.glow(pen, 0, -reach * 0.4, reach * 1.1, "110 200 255", 0.3)
-  props.sign(pen, area, scene.takings.admission())
+  props.sign(pen, area, scene.takings.admission(), scene.game.stars)
   props.tip_jar(pen, area, scene.takings.tips)
   props.tape_deck(pen, area, seconds)
   props.scrap_bin(pen, area, scene.game.stock.places.count(place => place == :scrap_bin))

@@ -279,3 +279,12 @@ test "a star brings one more car to the show" {
   wait(500ms)
   expect show.fares().map(is_written) == [true; 5]
 }
+
+test "the sign lights one star for each that's held" {
+  set_time_limit(120s)
+  stars = each(0, 2, 5)
+  roadside = visit(game_with([tv()], stars: stars), false)
+  row = Area(layout.wall_area(:crates).right() + 24, -179, 100, 1)
+  expect roadside.colors(row, 20).map(color => brightness(color) == 255)
+    == List.filled_by(5, i => i < stars)
+}
