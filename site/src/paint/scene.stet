@@ -88,7 +88,7 @@ fn paint_wall(pen: Pen, edit picture: Picture, scene: Scene, sharpness: F64, sec
     props.marquee(pen, layout.stretch_area(built, scene.takings.stretch), seconds)
   }
 
-  if scene.shows_cable { cable.paint(pen, built, scene.screens, seconds) }
+  if scene.shows_cable { cable.paint(pen, built, scene.screens) }
 }
 
 // Fits the shot to the canvas, and returns all that can then be seen.

@@ -9,7 +9,8 @@ import ./badges { SetChip }
 pub view Chain() {
   <p class="note">
     "The signal runs down this list. A tired signal stage puts snow on its own screen and every later one. "
-    "A second tired stage, or one dead one, loses the picture. Put the good ones first, then the tired, then the dead."
+    "A second tired stage, or one dead one, loses the picture. Put the good ones first, then the tired, then the dead. "
+    "On the wall, a triangle marks each set whose own stage is weak."
   </p>
   <section class="tray" aria-label="The cable">
     <h2>"From the tape deck"</h2>

@@ -1,4 +1,4 @@
-import test_tabs { css, wait }
+import test_tabs { BrowserTab, css, wait }
 import ../rules/fixtures { game_with, tv }
 import ../visits { cell, color_under, open_game }
 
@@ -14,10 +14,28 @@ test "sending a dead stage to the end of the cable brings the other screens back
   expect tab.texts(css(".reception")) == ["clean", "snowy", "snowy", "snowy", "snowy", "lost"]
   expect tab.is_visible("2 × 2")
 
-  // The plugs on the wall are green, amber and red.
+  // On the wall, two plugs' rims are green and amber, and the dead stage's mark is red.
   wait(300ms)
-  plugs = [cell(0, 0), cell(2, 1), cell(0, 1)].map(target => color_under(tab, target, 0.5, 0.39).g)
+  plugs = [cell(0, 0), cell(2, 1), cell(0, 1)].map(target => color_under(tab, target, 0.5, 0.36).g)
   expect plugs == [224, 194, 77]
+}
+
+// The positions on the cable, from 1, of the tower's sets that have an amber triangle.
+fn marked(tab: BrowserTab, sets: Int) -> List<Int> {
+  wait(300ms)
+  List.filled_by(sets, i => i + 1).filter(position => {
+    color = color_under(tab, cell((position - 1) % 5, (position - 1) / 5), 0.5, 0.27)
+    (color.r, color.g, color.b) == (255, 194, 51)
+  })
+}
+
+test "the Cable tab marks the two tired stages, and not the 21 sets that they spoil" {
+  set_time_limit(120s)
+  hung = List.filled_by(27, i => tv(signal: if i == 4 or i == 5 { 60 } else { 0 }))
+  tab = open_game(game_with(hung, frame: :tower))
+  expect marked(tab, 27) == []
+  tab.click(css("#tab-cable"))
+  expect marked(tab, 27) == [5, 6] and tab.count(css(".reception", text: "lost")) == 22
 }
 
 test "a row can be dragged along the cable" {
