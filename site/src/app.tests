@@ -13,6 +13,7 @@ test "a first visit has two flickering sets, a next step and instructions" {
   expect cash(tab) == "$40" and tab.has_text(css("#advice"), "Bid on a lot")
   tab.click("How to play")
   expect tab.is_visible("Sweep coil: the set rolls, and at last shows one line.")
+  expect tab.is_visible("Bookings and stars") and tab.has_text(css("dialog"), "From night 3")
   tab.click("Back to the wall")
   tab.click(css("#lot-barn .bid-sure"))
   expect tab.has_text(css("#advice"), "Sets are waiting")

@@ -129,7 +129,7 @@ test "the box office warns of a miss, and the morning says what it cost" {
   tab = book_night_7(offered(booking(:film_crew, 2, 2), signal: 54, stars: stars))
   expect figures(tab)[3] == "$0" and figures(tab)[4] == total
   expect warning(tab)
-    == "Tonight's film crew wants 2 × 2 flawless screens. Open now, and you'll miss it and lose {loss}."
+    == "Tonight's film crew wants 2 × 2 flawless screens. As the wall stands, you'll miss it and lose {loss}."
   pass_the_night(tab)
   expect tab.is_visible(
     "Night 7 took {total}. The film crew booed, and you lost {loss}. Nothing wore out."

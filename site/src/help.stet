@@ -1,5 +1,7 @@
 // The page of instructions.
 import widgets/dialog
+import ./rules/bookings { most_stars }
+import ./rules/offers
 import ./rules/parts { Kind, tired_at }
 import ./rules/takings { pity_tips }
 import ./words
@@ -18,13 +20,25 @@ pub view Help(on.close) {
       <li><b>"Hang them"</b>" on the wall, and drag them into a solid block."</li>
       <li>
         <b>"Mind the cable."</b>
-        " A weak signal stage spoils every screen after it, and two tired ones are as bad as a dead one."
+        " A weak signal stage spoils every screen after it, and two tired ones are as bad as a dead one. The Cable tab marks the weak ones on the wall."
       </li>
       <li>
         <b>"Open for the night."</b>
         " Each car pays $1 a screen for your largest unbroken rectangle of working screens. Tips are ${pity_tips}, and $1 for each flawless screen."
       </li>
     </ol>
+    <h3>"Bookings and stars"</h3>
+    <p>
+      "From night {offers.first_night}, each morning brings two offers. Each is for a block of screens, width by height, two to four nights ahead. A coach party pays $4 a screen if they all work, a film crew $6 if they're flawless, and a collectors' club $10 if they work and are of its make."
+    </p>
+    <p>
+      "Accepting costs a deposit of half the fee. You can take one booking a night, and can't cancel or undo it. If the block is anywhere on the wall as that show opens, and not turned, you get the fee, your deposit and a star. If not, you lose the deposit and two stars. Each star, up to {most_stars}, brings one more car."
+    </p>
+    <p>
+      "The forecast supposes that you only open each night. "<b class="is-on_course">"On course"</b>" will be kept, "
+      <b class="is-wears_out">"Wears out first"</b>" would do tonight but not then, and "
+      <b class="is-not_ready">"Not ready"</b>" wouldn't even do tonight. Choose an offer or a booking to outline its best block and see what's to blame, and choose a part to open its set. Choose the booking again, or press Escape, to clear the outline."
+    </p>
     <h3>"Reading the picture"</h3>
     <p>
       "Every show wears the parts on the wall. At {tired_at}% a part is tired, which shows, and at 100% it's dead, which puts its screen out. The four lamps on a set stand for these parts, in order."

@@ -146,7 +146,7 @@ fn outcome(visit: Visit, stars_gained: Int) -> Text {
 pub fn warning(visit: Visit, held: Stars) -> Text {
   party = party_name(visit.booking.party).lower_ascii()
   loss = forfeit(visit.booking, held - visit.stars_after(held))
-  "Tonight's {party} wants {demand(visit.booking)}. Open now, and you'll miss it and lose {loss}."
+  "Tonight's {party} wants {demand(visit.booking)}. As the wall stands, you'll miss it and lose {loss}."
 }
 
 fn forfeit(booking: Booking, stars_lost: Int) -> Text {
