@@ -40,7 +40,7 @@ var picked_booking: Booking? = none
 
 // This stays in every pane, so that its outline follows the work. It may have lapsed since.
 pub live chosen_booking: Booking? = if @picked_booking is some(booking)
-  and (play.game.offers.has(booking) or play.game.bookings.has(booking)) {
+    and (play.game.offers.has(booking) or play.game.bookings.has(booking)) {
   booking
 } else {
   none

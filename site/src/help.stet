@@ -35,9 +35,12 @@ pub view Help(on.close) {
       "Accepting costs a deposit of half the fee. You can take one booking a night, and can't cancel or undo it. If the block is anywhere on the wall as that show opens, and not turned, you get the fee, your deposit and a star. If not, you lose the deposit and two stars. Each star, up to {most_stars}, brings one more car."
     </p>
     <p>
-      "The forecast supposes that you only open each night. "<b class="is-on_course">"On course"</b>" will be kept, "
+      "The forecast supposes that you only open each night. "
+      <b class="is-on_course">"On course"</b>
+      " will be kept, "
       <b class="is-wears_out">"Wears out first"</b>" would do tonight but not then, and "
-      <b class="is-not_ready">"Not ready"</b>" wouldn't even do tonight. Choose an offer or a booking to outline its best block and see what's to blame, and choose a part to open its set. Choose the booking again, or press Escape, to clear the outline."
+      <b class="is-not_ready">"Not ready"</b>
+      " wouldn't even do tonight. Choose an offer or a booking to outline its best block and see what's to blame, and choose a part to open its set. Choose the booking again, or press Escape, to clear the outline."
     </p>
     <h3>"Reading the picture"</h3>
     <p>

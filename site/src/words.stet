@@ -69,8 +69,8 @@ pub fn diagnosis(stock: Stock, chain: [Screen], set: Int) -> Text {
 }
 
 pub table party_name(party: Party) -> Str {
-  :coach => "Coach party"
-  :film_crew => "Film crew"
+  :coach         => "Coach party"
+  :film_crew     => "Film crew"
   :collectors(_) => "Collectors' club"
 }
 
@@ -115,7 +115,9 @@ pub fn how_soon(night: Int, tonight: Int) -> Text {
   }
 }
 
-pub fn stars(count: Int) -> Text { if count == 0 { "no stars" } else { count.with_noun("star", "stars") } }
+pub fn stars(count: Int) -> Text {
+  if count == 0 { "no stars" } else { count.with_noun("star", "stars") }
+}
 
 pub fn morning_news(report: Report) -> Text {
   var losses = List<Text>()

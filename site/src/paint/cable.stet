@@ -11,8 +11,8 @@ type Point = (F64, F64)
 
 const dark = "#120d1c"
 
-// Each length takes the color of the signal in it, and each plug's rim that of its screen's. They're
-// all faint, so that the sets to blame stand out.
+// Each length takes the color of the signal in it, and each plug's rim that of its screen's.
+// They're all faint, so that the sets to blame stand out.
 pub fn paint(pen: Pen, frame: Frame, chain: [Screen]) {
   var from = props.deck_socket(layout.wall_area(frame)), color = lamp_color(:good)
   for screen in chain {

@@ -29,6 +29,8 @@ pub fn Parking.new(sets: Area, cars: Int, has_bus: Bool) -> Parking {
   bus_at = (near - bus_places) / 2
   var spots = List.filled_by(far, i => (across(width, i, far), far_row))
   for i in 0..near {
+    invariant spots.size == far + min(i, bus_at) + max(i - bus_at - bus_places, 0)
+
     if not (bus_at <= i < bus_at + bus_places) { spots.push((across(width, i, near), near_row)) }
   }
 

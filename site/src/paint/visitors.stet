@@ -91,8 +91,8 @@ fn parked_car(pen: Pen, color: Str, nod: F64) {
 }
 
 table livery(party: Party) -> Str {
-  :coach => "#e8a02c"
-  :film_crew => "#d8dbe6"
+  :coach         => "#e8a02c"
+  :film_crew     => "#d8dbe6"
   :collectors(_) => "#3fa36b"
 }
 

@@ -37,18 +37,21 @@ pub spec fn worn_by(stock: Stock, wall: Wall, shows: Int) -> Stock {
   worn
 }
 
-spec fn after_only_opening(game: Game, shows: Int) -> Game {
-  if shows <= 0 { return game }
-  var later = after_only_opening(game, shows - 1)
-  later.hold_show()
-  later
-}
-
-// If the player only opens each night, a booking is kept exactly when it was "On course".
-pub proof fn the_forecast_comes_true(game: Game, booking: Booking) {
+// The morning of a booking's night, if the player only opens each night. The page never calls this.
+// It's here for its claim, that the booking is then kept exactly when it was "On course".
+pub fn only_open_until(game: Game, booking: Booking) -> Game {
   require game.bookings.has(booking)
-  claim after_only_opening(game, booking.night - game.night).takings().visit
-    == Visit { booking, is_kept: outlook(game, booking) == :on_course }
+  claim result.takings().visit == Visit { booking, is_kept: outlook(game, booking) == :on_course }
+
+  var later = copy game
+  while later.night < booking.night {
+    invariant game.night <= later.night and later.bookings.has(booking) and later.wall == game.wall
+    invariant later.stock == worn_by(game.stock, game.wall, later.night - game.night)
+
+    later = moves.after(later, :show)
+  }
+
+  later
 }
 
 // So the same goes for what an offer said before it was accepted.

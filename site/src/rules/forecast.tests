@@ -32,7 +32,7 @@ test "on made-up walls, only opening keeps just the bookings that were on course
   var game = fixtures.random_game(seed, party)
   booked = copy game.bookings[0]
   said = outlook(game, booked)
-  while game.night < booked.night { game.hold_show() }
+  game = only_open_until(game, booked)
   game.hold_show()
   expect (game.stars == 1) == (said == :on_course) and game.bookings == []
 }

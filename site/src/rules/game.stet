@@ -56,6 +56,8 @@ fn is_ahead(booking: Booking, tonight: Int) -> Bool {
 
 // Both of the first sets have a tired power supply, which is what makes them flicker.
 pub fn Game.new(seed: Int) -> Game {
+  claim result.stars == 0 and result.bookings == [] and result.offers == []
+
   var stock = Stock(), wall = Wall()
   left = stock.receive(Junk { model: :regent, power: 64, tube: 20, sweep: 32, signal: 12 })
   right = stock.receive(Junk { model: :comet, power: 70, tube: 30, sweep: 15, signal: 24 })

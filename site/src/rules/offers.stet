@@ -7,20 +7,17 @@ import ./wall { Frame }
 pub const first_night = 3
 const fewest_nights_ahead = 2
 
-// The fewest and the most screens in a block. A player who doesn't plan keeps about half of these.
-table block_sizes(frame: Frame, party: Party) -> (Int, Int) {
-  :crates   | :coach         => (3, 6)
-  :crates   | :film_crew     => (2, 4)
-  :crates   | :collectors(_) => (1, 2)
-  :rack     | :coach         => (8, 12)
-  :rack     | :film_crew     => (8, 12)
-  :rack     | :collectors(_) => (3, 6)
-  :scaffold | :coach         => (15, 20)
-  :scaffold | :film_crew     => (15, 20)
-  :scaffold | :collectors(_) => (4, 6)
-  :tower    | :coach         => (24, 35)
-  :tower    | :film_crew     => (24, 35)
-  :tower    | :collectors(_) => (5, 8)
+// Each block's width and height. A player who doesn't plan keeps about half of these.
+table block_sizes(frame: Frame, party: Party) -> List<(Int, Int)> {
+  :crates   | :coach         => [(3, 1), (2, 2), (3, 2)]
+  :crates   | :film_crew     => [(2, 1), (3, 1), (1, 2), (2, 2)]
+  :crates   | :collectors(_) => [(1, 1), (2, 1), (1, 2)]
+  :rack     | :collectors(_) => [(3, 1), (4, 1), (2, 2), (3, 2), (1, 3), (2, 3)]
+  :rack     | _              => [(4, 2), (3, 3), (4, 3)]
+  :scaffold | :collectors(_) => [(4, 1), (2, 2), (3, 2), (2, 3), (1, 4), (1, 5)]
+  :scaffold | _              => [(4, 4), (3, 5), (4, 5)]
+  :tower    | :collectors(_) => [(5, 1), (3, 2), (4, 2), (2, 3), (2, 4), (1, 5), (1, 6), (1, 7)]
+  :tower    | _              => [(5, 5), (4, 6), (5, 6), (4, 7), (5, 7)]
 }
 
 // The offers follow from the seed and the night, as the lots do, but from a stream of their own.
@@ -39,10 +36,7 @@ pub fn on_morning(seed: Int, night: Int, frame: Frame) -> List<Booking> {
 
 fn draw_offer(edit rng: Rng, party: Party, tonight: Int, frame: Frame) -> Booking {
   night = tonight + rng.between(fewest_nights_ahead, most_nights_ahead)
-  (fewest, most) = block_sizes(frame, party)
-
-  // Each cell is the top right corner of one size of block.
-  corners = frame.cells().filter(cell => fewest <= (cell.column + 1) * (cell.row + 1) <= most)
-  corner = corners[rng.below(corners.size)]
-  Booking { party, night, width: corner.column + 1, height: corner.row + 1 }
+  sizes = block_sizes(frame, party)
+  (width, height) = sizes[rng.below(sizes.size)]
+  Booking { party, night, width, height }
 }

@@ -3,7 +3,14 @@ import ./bookings { Visit }
 import ./game { Game }
 import ./parts { Grade }
 
-pub data Report { night: Int, earned: Int, newly_tired: Int, newly_dead: Int, visit: Visit?, stars_gained: Int }
+pub data Report {
+  night: Int,
+  earned: Int,
+  newly_tired: Int,
+  newly_dead: Int,
+  visit: Visit?,
+  stars_gained: Int,
+}
 
 // `after` is `before`, one show later.
 pub fn Report.new(before: Game, after: Game) -> Report {

@@ -5,7 +5,7 @@ import ./game { Game }
 import ./parts { Grade, Kind }
 import ./screens { Screen }
 import ./stock { Stock }
-import ./stretch { Stretch, is_placed }
+import ./stretch { Stretch, is_as_full, is_placed }
 import ./wall { Cell }
 
 // A part's `grade` is the one that it'll have on the night.
@@ -22,6 +22,12 @@ pub fn Shortfall.new(game: Game, booking: Booking) -> Shortfall {
   claim every cell: Cell {
     result.cells.has(cell)
       == (result.block.has(cell) and not will_do(cell, booking.party, worn, game.wall))
+  }
+
+  claim every other: Stretch {
+    if is_placed(other, game.wall.frame, booking.width, booking.height) {
+      is_as_full(result.block, other, game.wall.frame, booking.party.liked_cells(worn, game.wall))
+    }
   }
 
   // A player who has cleared every mark is on course, and one who's on course is shown no mark.

@@ -78,7 +78,7 @@ test "on made-up walls, renewing the blamed parts leaves only empty cells and wr
   var game = random_game(seed, party)
   booked = copy game.bookings[0]
   found = Shortfall(game, booked)
-  while game.night < booked.night { game.hold_show() }
+  game = forecast.only_open_until(game, booked)
   liked = party.liked_cells(renewed(game, found.causes), game.wall)
   for marked in found.cells {
     lasting = game.wall.set_at(marked).map(set => Cause.wrong_make(set)) else :empty(marked)

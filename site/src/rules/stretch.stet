@@ -122,7 +122,22 @@ pub fn fullest(frame: Frame, width: Int, height: Int, cells: [Cell]) -> Stretch 
 
   var best = Stretch { right: width, top: height }
   for bottom in 0..=frame.rows - height {
+    invariant best.bottom < bottom or (best.bottom == 0 and best.left == 0)
+    invariant every other: Stretch {
+      if is_placed(other, frame, width, height) and other.bottom < bottom {
+        is_as_full(best, other, frame, cells)
+      }
+    }
+
     for left in 0..=frame.columns - width {
+      invariant best.bottom < bottom or (best.bottom == bottom and best.left <= left)
+      invariant every other: Stretch {
+        is_tried = other.bottom < bottom or (other.bottom == bottom and other.left < left)
+        if is_placed(other, frame, width, height) and is_tried {
+          is_as_full(best, other, frame, cells)
+        }
+      }
+
       block = Stretch { left, right: left + width, bottom, top: bottom + height }
       if gaps(block, frame, cells).size < gaps(best, frame, cells).size { best = block }
     }

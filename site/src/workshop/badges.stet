@@ -66,5 +66,7 @@ pub view Legend() {
 
 // This is only a picture, so the words beside it have to give the number.
 pub view StarRow(stars: Int) {
-  <span class="star-row" aria-hidden="true">"{"★".repeat(stars)}{"☆".repeat(most_stars - stars)}"</span>
+  <span class="star-row" aria-hidden="true">
+    "{"★".repeat(stars)}{"☆".repeat(most_stars - stars)}"
+  </span>
 }
