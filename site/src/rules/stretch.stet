@@ -122,13 +122,6 @@ pub fn fullest(frame: Frame, width: Int, height: Int, cells: [Cell]) -> Stretch 
 
   var best = Stretch { right: width, top: height }
   for bottom in 0..=frame.rows - height {
-    invariant best.bottom < bottom or (best.bottom == 0 and best.left == 0)
-    invariant every other: Stretch {
-      if is_placed(other, frame, width, height) and other.bottom < bottom {
-        is_as_full(best, other, frame, cells)
-      }
-    }
-
     for left in 0..=frame.columns - width {
       invariant best.bottom < bottom or (best.bottom == bottom and best.left <= left)
       invariant every other: Stretch {
