@@ -32,7 +32,7 @@ pub view Help(on.close) {
       "From night {offers.first_night}, each morning brings two offers. Each is for a block of screens, width by height, two to four nights ahead. A coach party pays $4 a screen if they all work, a film crew $6 if they're flawless, and a collectors' club $10 if they work and are of its make."
     </p>
     <p>
-      "Accepting costs a deposit of half the fee. You can take one booking a night, and can't cancel or undo it. If the block is anywhere on the wall as that show opens, and not turned, you get the fee, your deposit and a star. If not, you lose the deposit and two stars. Each star, up to {most_stars}, brings one more car."
+      "Accepting costs a deposit of half the fee. A night can be booked only once, and you can't cancel or undo a booking. If the block is anywhere on the wall as that show opens, and not turned, you get the fee, your deposit and a star. If not, you lose the deposit and two stars. Each star, up to {most_stars}, brings one more car."
     </p>
     <p>
       "The forecast supposes that you only open each night. "

@@ -22,7 +22,7 @@
 }
 
 .notices p:empty { padding: 0 }
-#report { max-width: 17rem; margin-left: auto; color: var(--gold) }
+#report { margin-left: auto; color: var(--gold) }
 
 /* A narrow screen has no sky to spare, so these go under the wall. */
 @media (width < 72rem) {
