@@ -78,15 +78,27 @@ These are proved for every call that returns. All but the last three are about t
 **Admission is based on the largest unbroken rectangle of working screens** (screens.stet, stretch.stet, takings.stet, game.stet).
 - On a cable of any length, a screen counts as working exactly when it meets the definition above.
 - Every cell of the rectangle that's charged for has a working screen, and no such rectangle is larger.
-- A show adds exactly that area times the cars, plus the tips, to your cash. The tips are $3, and $1 for each screen that has four good parts and only good stages before it.
+- A show adds exactly that area times the cars, plus the tips and any kept booking's payment, to your cash. The cars are the frame's, and one for each star. The tips are $3, and $1 for each screen that has four good parts and only good stages before it.
 - Getting another screen to work never lowers the admission.
 
 **Money and progress** (game.stet, moves.stet).
 - Cash is never negative. Only a show adds to it, and every show earns something.
 - A lot takes one bid, and is paid for only if it's won. A sure bid always wins.
 - The next frame is built whenever it's asked for and can be paid for. That costs exactly its price, and moves no set or part.
-- Undo, handed the game from before a job or Mend, brings it back exactly. Whatever it's handed, it can't change your cash, the sets and parts that you've bought or their wear, the lots, the frame or the night.
+- Undo, handed the game from before a job or Mend, brings it back exactly. Whatever it's handed, it can't change your cash, the sets and parts that you've bought or their wear, the lots, the offers, the bookings, the stars, the frame or the night.
 - The game is finished by the first show with all 35 screens working, and stays finished.
+
+**A booking is settled exactly once, by the show of its night, and pays exactly when the wall has what it asked for** (bookings.stet, offers.stet, game.stet, moves.stet).
+- Each show from night 2 on brings two offers for the next morning, for two to four nights after it, which fit the frame.
+- An offer is accepted unless its night is booked or cash is short of half its fee. That costs exactly half the fee, and a refusal changes nothing.
+- Only accepting makes a booking, and only its own night's show ends it. No two share a night.
+- That show adds the fee and the deposit exactly when a block of that width and height, anywhere on the wall, has the screens that the party asked for, before the night's wear.
+- A kept booking earns a star and a missed one loses two, within 0 and 5. No other move changes the stars.
+- A new game has no bookings or stars, so a player who accepts nothing gets just the frame's cars and the tips. The lots follow from the seed, the night and the frame alone.
+
+**If you only open each night, a booking is kept exactly when its forecast was "On course"** (forecast.stet, shortfall.stet).
+- Accepting changes no forecast. It's "Wears out first" exactly when the wall has the block now and won't then.
+- The block that's found for the outline has the fewest cells that would fall short, with ties settled as above. Just those cells are picked for marks, so there are none exactly when it's "On course". The list of causes is only tested.
 
 **The page changes the saved game only by a move of the rules, by Undo or by starting over** (app.stet). This is proved of every handler, and rests on Stet's experimental model of a page.
 - Only three small functions write to the browser's storage. One is given just a game and the outcome of one move in it, one is given just a new game, and the third saves Mute.
@@ -94,27 +106,32 @@ These are proved for every call that returns. All but the last three are about t
 
 **No tune is begun while Mute is on** (sound.stet, app.stet). Only one function asks the speaker for a tune, and it never does so while Mute is on. No other file may use the browser's audio. That a tune is asked for at all, or cut short, is only tested.
 
-**A car shows no fare but the admission** (paint/scene.stet, paint/visitors.stet). Whatever a show writes over a car is "+$" and the admission of the takings that it's given, or "Boo!" if that's nothing. That those are tonight's takings, and that each car's fare can be seen, is only tested.
+**A car shows no fare but the admission** (paint/scene.stet, paint/visitors.stet). Whatever a show writes over a car is "+$" and the admission of the takings that it's given, or "Boo!" if that's nothing. Over a bus it's the fee and the deposit if the booking is kept, and otherwise "Boo!". That those are tonight's takings, and that each fare can be seen, is only tested.
 
 ## Where the proofs stop
 
 - The insides of those three functions are only tested, as is the check for a first visit. So it's only tested that a move isn't saved over another tab's. The browser has no lock, so if two tabs save at nearly the same moment, one move is dropped, and both go on from the other. In Chromium that happens at gaps of up to about 50 ms.
 - No claim says which move a button asks for, which earlier game Undo is handed, or what the page draws, apart from a fare's words.
-- Two things are checked as the page runs. Undo is refused if its game differs in more than where things are, and a save that breaks a rule about places, cells or cash is refused when it's read. A save that's been edited within those rules is accepted, even if its night or cash is so large that no show can be added to it.
+- Two things are checked as the page runs. Undo is refused if its game differs in more than where things are, and a save that breaks a rule about places, cells, cash, bookings or stars is refused when it's read. A save that's been edited within those rules is accepted, even if its night or cash is so large that no show can be added to it.
 - The claims take the prices, the wear rates and the frames' sizes and cars from the code's own tables.
+- A tab that's still running a version from before bookings drops the offers, bookings and stars when it saves.
 
 ## What's only tested
 
 - What's in the lots, their prices, and the odds of a low or fair bid.
+- Which parties and sizes are offered. Accepting blindly, the scripted player keeps from a third to two thirds of its bookings over 20 games, whether it accepts before or after it buys. It keeps nearly every coach party on the larger frames, and far fewer of the others.
+- That five scripted games with no bookings end just as they did before there were any, and that a save from then opens unchanged.
+- The causes of a shortfall. On generated walls, renewing the blamed parts leaves only empty cells and wrong makes, and no good part is blamed.
 - Which spare Mend chooses. On generated walls, it leaves no spare that would help, and never lowers the takings.
 - The advice. On generated cables, following it never worsens a screen, and ends at the best order.
-- Which cell Hang chooses, how far back Undo reaches, the morning's report and the finale's dialog.
+- Which cell Hang chooses, how far back Undo reaches, the box office's warning, the morning's report and the finale's dialog.
 - That the tower can outgrow its wear. A simple scripted player finishes each of 20 games in 14 to 42 nights.
 - The pixels of each fault on all four tapes, and that the flicker and the roll move on each.
 - That nothing moves with reduced motion, by day or during a show, on a grid of the canvas's pixels. A still show's sky, cars, fares, fireworks and lack of coins are read back on all four frames.
+- That each car and bus has room for its fare, on every frame and with any stars. Thirteen cars and a bus, the sign's stars and the Cable tab's marks are read back from the canvas.
 - That the motion setting takes effect at once, and doesn't change a show's length, its tune, or what it earns or wears.
 - Which tune each move asks a fake speaker for, and that Mute stops them, after a reload and from another tab too.
-- The page: its figures and lists, what each control saves, dragging with a mouse or a finger, Undo, two tabs, full storage, the buttons' tooltips by keyboard, and a phone's width. The finger is Chromium's simulated one.
+- The page: its figures and lists, a booking's outline and marks, what each control saves, dragging with a mouse or a finger, Undo, two tabs, full storage, the buttons' tooltips by keyboard, and a phone's width. The finger is Chromium's simulated one.
 
 No test hears the real speaker. Its notes, and that Mute cuts them short, were checked by hand in Chromium, by watching the browser's audio calls. The scenery, most of the show's animation and what the tapes depict were only looked at.
 
@@ -126,4 +143,5 @@ The page uses Stet's look, icons, tabs, dialog, tooltips, extra/data_table, extr
 - toasts, since the morning's report should stay until the next show.
 - shortcuts, since its one key is Escape.
 - menus, since a plain select is enough for four tapes.
+- extra/data_table for the bookings, since each is a card that opens to list its causes, and there are at most seven.
 - extra/zoomable and extra/panes, since the whole wall always fits its canvas, and the workshop needs just one width.
