@@ -244,9 +244,12 @@ test "a still show has thirteen cars and a bus, each under a fare that nothing c
   expect show.whole_scene() == still
 }
 
-// What's over the bus, and over each of the four cars.
+// What's over the bus, and over each of the four cars. In a narrow window, the canvas is the same
+// size however long the box office's warning is.
 fn tags_for(tonight: Booking, is_still: Bool) -> (List<Bool>, List<List<Bool>>) {
-  show = open_show(booked(:crates, tonight), is_still)
+  show = visit(booked(:crates, tonight), is_still)
+  show.tab.resize(850, 900)
+  show.tab.click("Open for the night")
   wait(2.5s)
   parked = Parking(layout.wall_area(:crates), 4, true)
   tags = (show.tag_over(parked.bus), parked.cars.map(spot => show.tag_over(spot)))
