@@ -36,6 +36,18 @@ With reduced motion, nothing on the canvas moves by itself. A tired coil then sh
 
 While Mute is on, the game starts no sound, and turning it on cuts short a tune that has begun.
 
+### Mending each morning
+
+While "Mend each morning" is ticked, each show ends, after its takings and its wear, with just what one press of Mend the wall would do.
+
+- The box is clear in a new game and in a save from before it, and is saved with the game. Ticking or clearing it is free, moves no part, and can be undone like any job.
+- The show still draws, and is paid for, the wall as it opened. Undo can't take the mending back, and a reload during the show neither skips nor repeats it.
+- The morning's report adds how many spares were fitted, if there were any. It still counts the parts that grew tired or died, even those that were then replaced.
+
+The ticket doesn't mention bookings, whose forecast must still come true for a player who only opens each night. So while the box is ticked:
+- The forecast, the outline and its causes count on each morning's mending, from the spares that are in the drawers now. A wall that wouldn't do tonight can then be "On course" for a later night.
+- A cause names a socket as it will be on the night, whichever part is in it by then.
+
 ### Bookings and stars
 
 From night 3, even after the finale, each morning brings two offers, which last until the next show. Each names a party, a night two to four ahead, and a block, width by height, that fits the frame.
