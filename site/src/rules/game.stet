@@ -2,6 +2,7 @@
 import json { Json }
 import ./auction { Bid, Lot }
 import ./bookings { Booking, Stars, Visit, has_block, most_nights_ahead }
+import ./mending
 import ./offers
 import ./parts { Junk }
 import ./screens { Screen, is_perfect, works }
@@ -267,6 +268,13 @@ spec fn is_wall_after(job: Job, before: Game, wall: Wall) -> Bool {
       wall.has_spliced(set, position, was)
     else => wall == was
   }
+}
+
+pub fn Game.mend(edit self, sets: [Int]) {
+  claim @is_rearranged(old self)
+  claim identical(self, Game { ..old self, stock: mending.mended(old @stock, sets) })
+
+  mending.mend(edit @stock, sets)
 }
 
 pub fn Game.can_bid(self, index: Int, bid: Bid) -> Bool {

@@ -1,6 +1,5 @@
 // Every way in which one game can lead to another. The page saves nothing else, but for a new game.
 import ./auction { Bid }
-import ./chores
 import ./game { Game, Job }
 
 pub type Move =
@@ -59,7 +58,7 @@ pub fn after(game: Game, move: Move) -> Game {
   var next = copy game
   match move {
     :work(job) => next.work(job)
-    :mend(sets) => chores.mend(edit next, sets)
+    :mend(sets) => next.mend(sets)
     :undo(earlier) => if earlier.is_rearranged(game) { next = copy earlier }
     :bid(index, bid) => next.bid(index, bid)
     :accept(index) => next.accept(index)
@@ -81,7 +80,7 @@ spec fn by_its_rule(game: Game, move: Move) -> Game {
   var next = game
   match move {
     :work(job) => next.work(job)
-    :mend(sets) => chores.mend(edit next, sets)
+    :mend(sets) => next.mend(sets)
     :undo(earlier) => if earlier.is_rearranged(game) { next = earlier }
     :bid(index, bid) => next.bid(index, bid)
     :accept(index) => next.accept(index)

@@ -4,6 +4,7 @@ import ../attention
 import ../carrying
 import ../play
 import ../rules/chores
+import ../rules/mending
 import ../rules/parts { Kind }
 import ../words
 import ./badges { Legend, SetChip, Thumbnail }
@@ -76,7 +77,7 @@ view SetActions(set: Int) {
   <div class="actions" role="group" aria-label={words.set_name(play.game.stock, set)}>
     <button
       class="small mend"
-      disabled={not chores.can_mend(play.game.stock, set)}
+      disabled={not mending.can_mend(play.game.stock, set)}
       on.click={play.mend([set])}
     >
       "Mend"

@@ -1,6 +1,6 @@
 // One of an open set's four sockets, with the spares that would fit it.
 import ../play
-import ../rules/chores
+import ../rules/mending
 import ../rules/parts { Kind, Part }
 import ../words
 import ./badges { KindIcon }
@@ -40,7 +40,7 @@ view Life(part: Part) {
 
 view Spares(set: Int, kind: Kind) {
   live stock = play.game.stock
-  live spares = chores.spares_for(@stock, set, kind)
+  live spares = mending.spares_for(@stock, set, kind)
 
   <div class="spares">
     if @spares.is_empty() {
