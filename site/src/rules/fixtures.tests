@@ -4,7 +4,7 @@ import random
 import ./auction { Lot }
 import ./bookings { Booking, Party, Stars }
 import ./game { Game }
-import ./parts { Junk, Model, Wear }
+import ./parts { Junk, Kind, Model, Wear }
 import ./stock { Stock }
 import ./wall { Frame, Wall }
 
@@ -62,6 +62,28 @@ pub fn split_rack() -> List<Junk> {
 pub fn offered(offer: Booking, signal: Wear = 0, stars: Stars = 0) -> Game {
   hung = List.filled_by(6, i => tv(signal: if i == 0 { signal } else { 0 }))
   game_with(hung, cash: 20, night: 5, offers: [offer], stars: stars)
+}
+
+// A Pop that leaves just this one spare when it's stripped.
+pub fn spare(kind: Kind, wear: Wear) -> Junk {
+  worn = Kind.all.map(other => if other == kind { wear } else { Wear(100) })
+  tv(power: worn[0], tube: worn[1], sweep: worn[2], signal: worn[3])
+}
+
+// Six sets on the morning of night 5, with $0 and the box ticked. The first set's parts are 0 to 3
+// and the last's are 20 to 23. The sets on the `floor` come next, and then the stripped `spares`.
+pub fn self_mending(
+  first: Junk,
+  spares: [Junk],
+  last: Junk = tv(),
+  floor: [Junk] = [],
+  bookings: List<Booking> = [],
+) -> Game {
+  hung = [first, tv(), tv(), tv(), tv(), last]
+  var game = game_with(hung, floor: floor + spares, night: 5, bookings: bookings)
+  for set in game.floor()[floor.size..] { game.work(:strip(set)) }
+  game.set_mends_each_morning(true)
+  game
 }
 
 // A well-worn 4 × 3 wall with a shuffled cable and a part pulled, and one booking by this party.

@@ -24,6 +24,7 @@ pub type Game {
   pub readonly offers: List<Booking> = [],
   pub readonly bookings: List<Booking> = [],
   pub readonly stars: Stars = 0,
+  pub readonly mends_each_morning: Bool = false,
   seed: Int,
 }
   claim @cash >= 0
@@ -48,6 +49,10 @@ pub type Game {
   claim every method except [hold_show, accept] {
     @bookings == old @bookings and @offers == old @offers
   }
+  // The box stays as the player left it.
+  claim every method except [set_mends_each_morning] {
+    @mends_each_morning == old @mends_each_morning
+  }
 
 pub Game is Json
 
@@ -58,6 +63,7 @@ fn is_ahead(booking: Booking, tonight: Int) -> Bool {
 // Both of the first sets have a tired power supply, which is what makes them flicker.
 pub fn Game.new(seed: Int) -> Game {
   claim result.stars == 0 and result.bookings == [] and result.offers == []
+  claim not result.mends_each_morning
 
   var stock = Stock(), wall = Wall()
   left = stock.receive(Junk { model: :regent, power: 64, tube: 20, sweep: 32, signal: 12 })
@@ -160,11 +166,16 @@ pub fn Game.floor(self) -> List<Int> {
   sets
 }
 
-// Whether this differs from another game only in where things are.
+// Whether this differs from another game only in where things are, and in "Mend each morning".
 pub fn Game.is_rearranged(self, other: Game) -> Bool {
   // This covers the seed, and any field that's added later.
   claim if result {
-    other == Game { ..self, stock: other.stock, wall: other.wall }
+    other == Game {
+      ..self,
+      stock: other.stock,
+      wall: other.wall,
+      mends_each_morning: other.mends_each_morning,
+    }
   }
 
   @stock.parts == other.stock.parts
@@ -277,6 +288,12 @@ pub fn Game.mend(edit self, sets: [Int]) {
   mending.mend(edit @stock, sets)
 }
 
+pub fn Game.set_mends_each_morning(edit self, is_ticked: Bool) {
+  claim identical(self, Game { ..old self, mends_each_morning: is_ticked })
+
+  @mends_each_morning = is_ticked
+}
+
 pub fn Game.can_bid(self, index: Int, bid: Bid) -> Bool {
   claim result
     == (0 <= index < @lots.size
@@ -382,12 +399,14 @@ pub fn Game.build(edit self) {
 }
 
 // The visitors pay for the wall as it was when the show began, and only then do its parts wear.
+// Any mending comes after that, so a spare isn't worn by the show that it's fitted after.
 pub fn Game.hold_show(edit self) {
   claim @cash == old @cash + (old self).takings().total()
-  claim @wall == old @wall and @stock.places == old @stock.places
+  claim @wall == old @wall
+  claim @mends_each_morning or @stock.places == old @stock.places
   claim @stock.cabinets == old @stock.cabinets and @night == old @night + 1 and @seed == old @seed
   claim every id, part in old @stock.parts {
-    is_on_wall = any mount in @wall.mounts { @stock.places[id] == :in_set(mount.set) }
+    is_on_wall = any mount in @wall.mounts { (old @stock.places)[id] == :in_set(mount.set) }
     @stock.parts[id] == if is_on_wall { part.worn() } else { part }
   }
 
@@ -414,6 +433,7 @@ pub fn Game.hold_show(edit self) {
   tonight = @night
   @bookings.retain(booking => booking.night != tonight)
   @stock.run_for_a_night(@wall.sets())
+  if @mends_each_morning { mending.mend(edit @stock, @wall.sets()) }
   @night += 1
   @lots = auction.lots(@seed, @night, @wall.frame)
   @offers = offers.on_morning(@seed, @night, @wall.frame)

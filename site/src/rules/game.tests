@@ -1,4 +1,5 @@
-import ./fixtures { booking, game_with, offered, split_rack, tv }
+import ./parts { Kind }
+import ./fixtures { booking, game_with, offered, self_mending, spare, split_rack, tv }
 
 test "a game starts with two flickering sets, which both work" {
   game = Game(1)
@@ -182,4 +183,61 @@ test "a save that breaks a rule about bookings or stars isn't read" {
   saved = json.encode(game)
   expect saved.contains(sound) and json.try_decode<Game>(saved) == game
   expect json.try_decode<Game>(saved.replace(sound, broken)) is none
+}
+
+fn wear_in(game: Game, place: Place) -> List<Int> {
+  game.stock.ids_in(place).map(id => Int(game.stock.parts[id].wear))
+}
+
+fn wear_of(game: Game, set: Int, kind: Kind) -> Int? {
+  game.stock.parts[try game.stock.fitted(set, kind)].wear
+}
+
+test "a show ends by fitting the least worn spare, unworn, and only if the box is ticked" {
+  (is_ticked, supply, drawers, tonight) = each((true, 10, [61, 30], 33), (false, 61, [30, 10], 32))
+  var game = self_mending(tv(power: 58), [spare(:power, 30), spare(:power, 10)])
+  game.set_mends_each_morning(is_ticked)
+  places = copy game.stock.places
+  game.hold_show()
+  expect game.cash == 33 and game.takings().total() == tonight
+  expect wear_of(game, 0, :power) == supply and wear_in(game, :drawer) == drawers
+  expect is_ticked or game.stock.places == places
+}
+
+test "the morning's one spare goes to the tube that died, and not to the one that tired" {
+  var game = self_mending(tv(tube: 58), [spare(:tube, 20)], last: tv(tube: 98))
+  game.hold_show()
+  expect game.cash == 32 and wear_of(game, 5, :tube) == 20 and wear_of(game, 0, :tube) == 61
+  expect game.stock.places[21] == :scrap_bin and wear_in(game, :drawer) == []
+}
+
+test "the morning's one spare goes to the earlier set on the cable" {
+  var game = self_mending(tv(tube: 58), [spare(:tube, 20)], last: tv(tube: 59))
+  game.work(:splice(5, 0))
+  game.hold_show()
+  expect wear_of(game, 5, :tube) == 20 and wear_of(game, 0, :tube) == 61
+}
+
+test "the morning's mending leaves a good part alone, and a set on the floor" {
+  var game =
+    self_mending(tv(sweep: 50), [spare(:sweep, 0), spare(:tube, 0)], floor: [tv(tube: 100)])
+  places = copy game.stock.places
+  game.hold_show()
+  expect game.stock.places == places and wear_in(game, :drawer) == [0, 0]
+}
+
+test "a spare that tires in its turn isn't swapped back for the part that it replaced" {
+  var game = self_mending(tv(signal: 58), [spare(:signal, 57)])
+  game.hold_show()
+  expect game.cash == 33 and wear_of(game, 0, :signal) == 57
+  game.hold_show()
+  expect game.cash == 66 and wear_of(game, 0, :signal) == 60 and wear_in(game, :drawer) == [61]
+  expect game.takings().total() == 27
+}
+
+test "the morning's mending is too late for the night's booking" {
+  coach = booking(:coach, 3, 2, night: 5)
+  var game = self_mending(tv(tube: 100), [spare(:tube, 0)], bookings: [coach])
+  game.hold_show()
+  expect game.cash == 24 and game.stars == 0 and game.takings().total() == 33
 }

@@ -5,6 +5,7 @@ import ./game { Game, Job }
 pub type Move =
   | work(Job)
   | mend(sets: List<Int>)
+  | mend_each_morning(is_ticked: Bool)
   | undo(earlier: Game)
   | bid(index: Int, bid: Bid)
   | accept(index: Int)
@@ -35,7 +36,7 @@ pub fn after(game: Game, move: Move) -> Game {
 
   // Whatever Undo is handed, it can't refund money, reopen a lot or an offer, or take back a frame
   // or the finish.
-  claim if move is :work(_) | :mend(_) | :undo(_) {
+  claim if move is :work(_) | :mend(_) | :mend_each_morning(_) | :undo(_) {
     result.cash == game.cash
       and result.lots == game.lots
       and result.offers == game.offers
@@ -59,6 +60,7 @@ pub fn after(game: Game, move: Move) -> Game {
   match move {
     :work(job) => next.work(job)
     :mend(sets) => next.mend(sets)
+    :mend_each_morning(is_ticked) => next.set_mends_each_morning(is_ticked)
     :undo(earlier) => if earlier.is_rearranged(game) { next = copy earlier }
     :bid(index, bid) => next.bid(index, bid)
     :accept(index) => next.accept(index)
@@ -69,10 +71,19 @@ pub fn after(game: Game, move: Move) -> Game {
   next
 }
 
-// Undo isn't too strict: it brings back the very game that a job or Mend began with.
+// Undo isn't too strict: it brings back the very game that a job, Mend or a tick began with.
 pub proof fn yard_work_can_be_undone(game: Game, move: Move) {
-  require move is :work(_) | :mend(_)
+  require move is :work(_) | :mend(_) | :mend_each_morning(_)
   claim after(after(game, move), :undo(game)) == game
+}
+
+// A show with the box ticked ends in the very game that a player would have who left it clear, and
+// pressed Mend the wall first thing.
+pub proof fn the_box_only_saves_a_press(game: Game) {
+  spec woken = after(after(game, :mend_each_morning(false)), :show)
+  spec pressed = after(woken, :mend(woken.wall.sets()))
+  claim after(after(game, :mend_each_morning(true)), :show)
+    == after(pressed, :mend_each_morning(true))
 }
 
 // This repeats `after` on purpose. Merged, they would let a slip in either through.
@@ -81,6 +92,7 @@ spec fn by_its_rule(game: Game, move: Move) -> Game {
   match move {
     :work(job) => next.work(job)
     :mend(sets) => next.mend(sets)
+    :mend_each_morning(is_ticked) => next.set_mends_each_morning(is_ticked)
     :undo(earlier) => if earlier.is_rearranged(game) { next = earlier }
     :bid(index, bid) => next.bid(index, bid)
     :accept(index) => next.accept(index)

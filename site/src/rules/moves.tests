@@ -1,5 +1,5 @@
 import json
-import ./fixtures { booking, game_with, offered, tv }
+import ./fixtures { booking, game_with, offered, self_mending, spare, tv }
 
 test "Undo refuses a game from before a bid, a new frame or a show" {
   var game = Game(1)
@@ -27,4 +27,13 @@ test "Undo can't cancel a booking" {
   game = offered(booking(:coach, 3, 2))
   later = after(game, :accept(0))
   expect later.bookings.size == 1 and after(later, :undo(game)) == later
+}
+
+test "Undo takes back a tick, but not the morning's mending" {
+  ticked = self_mending(tv(power: 58), [spare(:power, 10)])
+  clear = after(ticked, :mend_each_morning(false))
+  expect not clear.mends_each_morning and clear.stock == ticked.stock
+  expect after(ticked, :undo(clear)) == clear and after(clear, :undo(ticked)) == ticked
+  morning = after(ticked, :show)
+  expect after(morning, :undo(ticked)) == morning
 }

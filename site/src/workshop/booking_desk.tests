@@ -123,7 +123,7 @@ test "an old save opens as it was, and gets offers from its next morning" {
   tab.store(:local, "tower", night_9_save)
   tab.set_frame_rate(4)
   tab.visit("/")
-  added = `"offers":[],"bookings":[],"stars":0,"seed"`
+  added = `"offers":[],"bookings":[],"stars":0,"mends_each_morning":false,"seed"`
   expect json.encode(saved_game(tab)) == night_9_save.replace(`"seed"`, added)
   tab.click(css("#tab-bookings"))
   expect cash(tab) == "$128" and tab.has_text(css("#stars"), "no stars")
