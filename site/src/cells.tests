@@ -1,6 +1,6 @@
 // The outline of a chosen booking, its marks, and the list of causes.
 import test_tabs { BrowserTab, css }
-import ./rules/fixtures { booking, game_with, offered, split_rack, tv }
+import ./rules/fixtures { booking, game_with, offered, self_mending, split_rack, tv }
 import ./rules/game { Game }
 import ./visits { cell, open_bookings, pass_the_night, saved_game }
 
@@ -114,4 +114,12 @@ test "a finger can choose an offer, accept it and open a part, and it all fits a
   expect not tab.overflows_horizontally(css("html, .pane, [role=tablist]"))
   tab.tap("Halcyon Regent #30: its picture tube will be dead")
   expect tab.has_text(css("#open-set"), "Halcyon Regent #30")
+}
+
+test "an empty socket that the morning will fill with a tired spare is blamed as tired" {
+  var game = self_mending(tv(sweep: 70), [], bookings: [booking(:film_crew, 3, 2)])
+  game.work(:put_away(2))
+  tab = open_bookings(game)
+  tab.click(css("#booking-7"))
+  expect causes(tab) == ["Orbit Pop #1: its sweep coil will be tired"]
 }

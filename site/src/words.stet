@@ -94,9 +94,9 @@ fn span(noun: Str, from: Int, past: Int) -> Text {
   if past == from + 1 { "{noun} {past}" } else { "{noun}s {from + 1} to {past}" }
 }
 
-// `grade` is the one that the part will have on the night.
+// `grade` is the one that the socket will have on the night, after any morning's mending.
 pub fn blame(stock: Stock, set: Int, kind: Kind, grade: Grade) -> Text {
-  state = if stock.fitted(set, kind) is none {
+  state = if stock.fitted(set, kind) is none and grade == :dead {
     "is missing"
   } else if stock.grade(set, kind) == grade {
     "is {grade.name}"

@@ -87,7 +87,8 @@ pub fn self_mending(
 }
 
 // A well-worn 4 × 3 wall with a shuffled cable and a part pulled, and one booking by this party.
-pub fn random_game(seed: Int, party: Party) -> Game {
+// Its drawers have a few spares, of any wear.
+pub fn random_game(seed: Int, party: Party, is_ticked: Bool) -> Game {
   var rng = random.new(seed), hung = List<Junk>()
   for _ in 0..rng.between(8, 12) {
     var wear = List<Wear>()
@@ -101,7 +102,16 @@ pub fn random_game(seed: Int, party: Party) -> Game {
 
   (width, height) = (rng.between(1, 3), rng.between(1, 2))
   booked = booking(party, width, height, night: rng.between(5, 9))
-  var game = game_with(hung, frame: :rack, night: 5, bookings: [booked])
+  var donors = List<Junk>()
+  for _ in 0..rng.below(4) {
+    wear = Wear(rng.below(100))
+    model = Model.all[rng.below(Model.all.size)]
+    donors.push(Junk { model, power: wear, tube: wear, sweep: wear, signal: wear })
+  }
+
+  var game = game_with(hung, floor: donors, frame: :rack, night: 5, bookings: [booked])
+  for set in game.floor() { game.work(:strip(set)) }
+  game.set_mends_each_morning(is_ticked)
   for set in 0..hung.size { game.work(:splice(set, rng.below(hung.size))) }
   game.work(:put_away(rng.below(4 * hung.size)))
   game

@@ -1,6 +1,8 @@
-// How an offer or a booking would go if the player did nothing but open each night.
+// How an offer or a booking would go if the player did nothing but open each night. While
+// "Mend each morning" is ticked, that includes the mending.
 import ./bookings { Booking, Visit, has_block }
 import ./game { Game }
+import ./mending
 import ./moves
 import ./stock { Stock }
 import ./wall { Wall }
@@ -12,8 +14,7 @@ pub table Outlook | title: Str {
 }
 
 pub fn outlook(game: Game, booking: Booking) -> Outlook {
-  spec will_do =
-    has_block(booking, worn_by(game.stock, game.wall, booking.night - game.night), game.wall)
+  spec will_do = has_block(booking, foreseen(game, booking.night), game.wall)
   claim (result == :on_course) == will_do
   claim (result == :wears_out) == (not will_do and has_block(booking, game.stock, game.wall))
 
@@ -23,18 +24,26 @@ pub fn outlook(game: Game, booking: Booking) -> Outlook {
 
 // The parts as they'll be when that night's show opens.
 pub fn stock_on(game: Game, night: Int) -> Stock {
-  claim result == worn_by(game.stock, game.wall, night - game.night)
+  claim result == foreseen(game, night)
 
   var stock = copy game.stock
-  for _ in game.night..night { stock.run_for_a_night(game.wall.sets()) }
+  for _ in game.night..night {
+    stock.run_for_a_night(game.wall.sets())
+    if game.mends_each_morning { mending.mend(edit stock, game.wall.sets()) }
+  }
+
   stock
 }
 
-pub spec fn worn_by(stock: Stock, wall: Wall, shows: Int) -> Stock {
+pub spec fn foreseen(game: Game, night: Int) -> Stock {
+  after_shows(game.stock, game.wall, game.mends_each_morning, night - game.night)
+}
+
+spec fn after_shows(stock: Stock, wall: Wall, is_mended: Bool, shows: Int) -> Stock {
   if shows <= 0 { return stock }
-  var worn = worn_by(stock, wall, shows - 1)
+  var worn = after_shows(stock, wall, is_mended, shows - 1)
   worn.run_for_a_night(wall.sets())
-  worn
+  if is_mended { mending.mended(worn, wall.sets()) } else { worn }
 }
 
 // The morning of a booking's night, if the player only opens each night. The page never calls this.
@@ -46,7 +55,8 @@ pub fn only_open_until(game: Game, booking: Booking) -> Game {
   var later = copy game
   while later.night < booking.night {
     invariant game.night <= later.night and later.bookings.has(booking) and later.wall == game.wall
-    invariant later.stock == worn_by(game.stock, game.wall, later.night - game.night)
+    invariant later.stock == foreseen(game, later.night)
+    invariant later.mends_each_morning == game.mends_each_morning
 
     later = moves.after(later, :show)
   }

@@ -1,6 +1,6 @@
 // Where a booking's block would best go, and what would be wrong with it on its night.
 import ./bookings { Booking, Party, will_do }
-import ./forecast { worn_by }
+import ./forecast { foreseen }
 import ./game { Game }
 import ./parts { Grade, Kind }
 import ./screens { Screen }
@@ -8,7 +8,7 @@ import ./stock { Stock }
 import ./stretch { Stretch, is_as_full, is_placed }
 import ./wall { Cell }
 
-// A part's `grade` is the one that it'll have on the night.
+// `grade` is that of the part that will be in the socket on the night.
 pub type Cause = empty(Cell) | wrong_make(set: Int) | part(set: Int, kind: Kind, grade: Grade)
 
 // `cells` are those of the block that would fall short. No cause is listed twice.
@@ -17,7 +17,7 @@ pub data Shortfall { block: Stretch, cells: List<Cell>, causes: List<Cause> }
 pub fn Shortfall.new(game: Game, booking: Booking) -> Shortfall {
   require booking.fits(game.wall.frame)
 
-  spec worn = worn_by(game.stock, game.wall, booking.night - game.night)
+  spec worn = foreseen(game, booking.night)
   claim is_placed(result.block, game.wall.frame, booking.width, booking.height)
   claim every cell: Cell {
     result.cells.has(cell)

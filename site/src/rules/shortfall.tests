@@ -1,4 +1,4 @@
-import ./fixtures { booking, game_with, offered, random_game, split_rack, tv }
+import ./fixtures { booking, game_with, offered, random_game, self_mending, spare, split_rack, tv }
 import ./parts { Junk }
 
 fn cell(column: Int, row: Int) -> Cell { Cell { column, row } }
@@ -56,6 +56,11 @@ test "a stage is blamed even if its set is outside the block" {
   expect Shortfall(game, booking(:coach, 3, 1)).causes == [:part(3, :signal, :dead)]
 }
 
+test "a part that the mornings will replace isn't blamed, and one that they can't is" {
+  game = self_mending(tv(power: 58, tube: 58), [spare(:power, 0)])
+  expect Shortfall(game, booking(:film_crew, 3, 2)).causes == [:part(0, :tube, :tired)]
+}
+
 // The same wall, with a new part in each socket that's named.
 fn renewed(game: Game, causes: [Cause]) -> Stock {
   var stock = copy game.stock
@@ -74,8 +79,9 @@ fn renewed(game: Game, causes: [Cause]) -> Stock {
 test "on made-up walls, renewing the blamed parts leaves only empty cells and wrong makes" (
   seed: Int,
   party: Party,
+  is_ticked: Bool,
 ) {
-  var game = random_game(seed, party)
+  var game = random_game(seed, party, is_ticked)
   booked = copy game.bookings[0]
   found = Shortfall(game, booked)
   game = forecast.only_open_until(game, booked)
