@@ -54,7 +54,9 @@
 .workshop [role="tablist"] { flex: none; gap: 0; margin: 0 }
 .workshop [role="tab"] { flex: 1 1 auto; gap: 0.2rem; height: 3.1rem; padding-inline: 0.15rem; font-size: 0.85rem }
 .count { padding: 0 0.3rem; border-radius: 1rem; background: var(--accent); color: var(--gold); font-size: 0.75rem }
-.tools { display: grid; grid-template-columns: 2fr 1fr; gap: 0.5rem; padding: 0.6rem 0.75rem; border-top: 1px solid var(--border) }
+.tools { display: grid; grid-template-columns: auto 1fr auto; gap: 0.5rem; padding: 0.6rem 0.75rem; border-top: 1px solid var(--border) }
+.tools label { display: flex; align-items: center; gap: 0.4rem; margin: 0; font-size: 0.85rem; line-height: 1.15 }
+.tools input { flex: none; margin: 0 }
 .pane { display: flex; flex: 1; flex-direction: column; gap: 0.6rem; margin: 0; padding: 0.75rem; overflow-y: auto }
 .pane > * { flex: none }
 .note { color: var(--muted-foreground); font-size: 0.85rem; line-height: 1.35 }
@@ -86,4 +88,10 @@
 /* Five tabs fit a phone only with their counts under their names. */
 @media (width < 28rem) {
   .workshop [role="tab"] { flex-direction: column; justify-content: start; gap: 0; padding-block: 0.4rem 0 }
+}
+
+/* On the smallest phones, the tools keep to one row by losing their icons. */
+@media (width < 23rem) {
+  .tools svg { display: none }
+  .tools button { padding-inline: 0.5rem }
 }

@@ -14,6 +14,7 @@ test "a first visit has two flickering sets, a next step and instructions" {
   tab.click("How to play")
   expect tab.is_visible("Sweep coil: the set rolls, and at last shows one line.")
   expect tab.is_visible("Bookings and stars") and tab.has_text(css("dialog"), "From night 3")
+  expect tab.has_text(css("dialog"), "Tick Mend each morning")
   tab.click("Back to the wall")
   tab.click(css("#lot-barn .bid-sure"))
   expect tab.has_text(css("#advice"), "Sets are waiting")

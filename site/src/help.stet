@@ -27,6 +27,11 @@ pub view Help(on.close) {
         " Each car pays $1 a screen for your largest unbroken rectangle of working screens. Tips are ${pity_tips}, and $1 for each flawless screen."
       </li>
     </ol>
+    <p>
+      "Mend the wall fits your best spares in place of tired, dead and missing parts. Tick "
+      <b>"Mend each morning"</b>
+      ", and that's done for you after every show. Undo can't take the morning's mending back."
+    </p>
     <h3>"Bookings and stars"</h3>
     <p>
       "From night {offers.first_night}, each morning brings two offers. Each is for a block of screens, width by height, two to four nights ahead. A coach party pays $4 a screen if they all work, a film crew $6 if they're flawless, and a collectors' club $10 if they work and are of its make."
@@ -35,7 +40,7 @@ pub view Help(on.close) {
       "Accepting costs a deposit of half the fee. A night can be booked only once, and you can't cancel or undo a booking. If the block is anywhere on the wall as that show opens, and not turned, you get the fee, your deposit and a star. If not, you lose the deposit and two stars. Each star, up to {most_stars}, brings one more car."
     </p>
     <p>
-      "The forecast supposes that you only open each night. "
+      "The forecast supposes that you only open each night, and counts on Mend each morning if that's ticked. "
       <b class="is-on_course">"On course"</b>
       " will be kept, "
       <b class="is-wears_out">"Wears out first"</b>" would do tonight but not then, and "

@@ -84,6 +84,8 @@ pub fn work(job: Job) { tinker(:work(job)) }
 
 pub fn mend(sets: [Int]) { tinker(:mend(sets)) }
 
+pub fn mend_each_morning(is_ticked: Bool) { tinker(:mend_each_morning(is_ticked)) }
+
 pub fn take_back() {
   var earlier = copy @game
   if @history.undo(edit earlier) { make_move(:undo(earlier)) }

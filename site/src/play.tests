@@ -32,6 +32,7 @@ test "each control saves the move that it stands for, and nothing else" {
     (cell(2, 1), :work(:hang(1, Cell { column: 2, row: 1 }))),
     ("Take down", :work(:take_down(1))),
     ("Mend the wall", :mend([0, 2, 3, 5])),
+    ("Mend each morning", :mend_each_morning(true)),
     (css("#tab-cable"), none),
     ("Send Orbit Pop #3 to the end", :work(:splice(2, 3))),
     (css("#tab-drawers"), none),
@@ -41,6 +42,7 @@ test "each control saves the move that it stands for, and nothing else" {
     ("Build 4 × 3 for $50", :build),
     ("Open for the night", :show),
     ("Skip to morning", none),
+    ("Mend each morning", :mend_each_morning(false)),
   ]
 
   for (control, move) in presses {

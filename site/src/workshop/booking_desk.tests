@@ -1,6 +1,6 @@
 import json
 import test_tabs { css, open_blank_tab }
-import ../rules/fixtures { booking, game_with, offered, tv }
+import ../rules/fixtures { booking, game_with, offered, self_mending, spare, tv }
 import ../rules/game { Game }
 import ../rules/moves
 import ../visits { cash, cell, open_bookings, pass_the_night, saved_game }
@@ -41,6 +41,19 @@ test "bookings are listed by their nights, each with its own forecast" {
   expect tab.texts(css(".demand"))
     == ["1 × 2 working Kuro screens", "1 × 1 flawless screens", "2 × 2 flawless screens"]
   expect tab.texts(css("#stars")) == ["★★☆☆☆ You have 2 stars. Each brings one more car."]
+}
+
+test "the forecast follows Mend each morning, and comes true" {
+  set_time_limit(120s)
+  crew = booking(:film_crew, 2, 2)
+  tab = open_bookings(self_mending(tv(signal: 54), [spare(:signal, 10)], bookings: [crew]))
+  expect tab.texts(css(".outlook")) == ["On course"]
+  tab.click("Mend each morning")
+  expect tab.texts(css(".outlook")) == ["Wears out first"]
+  tab.click("Undo")
+  expect tab.texts(css(".outlook")) == ["On course"]
+  for _ in 5..=7 { pass_the_night(tab) }
+  expect cash(tab) == "$135" and saved_game(tab).stars == 1
 }
 
 test "an offer is refused, with the reason, if cash is short" {
@@ -127,7 +140,7 @@ test "an old save opens as it was, and gets offers from its next morning" {
   expect json.encode(saved_game(tab)) == night_9_save.replace(`"seed"`, added)
   tab.click(css("#tab-bookings"))
   expect cash(tab) == "$128" and tab.has_text(css("#stars"), "no stars")
-  expect tab.count(css(".booking")) == 0
+  expect tab.count(css(".booking")) == 0 and not tab.is_checked("Mend each morning")
 
   pass_the_night(tab)
   expect cash(tab) == "$139" and saved_game(tab).lots.map(lot => lot.price(:fair)) == [16, 28, 12]

@@ -57,6 +57,14 @@ view Tools() {
     >
       <Icon name={icons.wrench}/>"Mend the wall"
     </button>
+    <label>
+      <input
+        type="checkbox"
+        checked={play.game.mends_each_morning}
+        on.change={play.mend_each_morning(checked)}
+      />
+      "Mend each morning"
+    </label>
     <button disabled={not play.can_undo} on.click={play.take_back()}>
       <Icon name={icons.undo_2}/>"Undo"
     </button>
