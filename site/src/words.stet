@@ -131,7 +131,13 @@ pub fn morning_news(report: Report) -> Text {
 
   wear = if losses.is_empty() { "Nothing wore out" } else { losses.join(" and ") }
   booking = report.visit.map(visit => " {outcome(visit, report.stars_gained)}") else ""
-  "Night {report.night} took {dollars(report.earned)}.{booking} {wear}."
+  mending = if report.spares_fitted > 0 {
+    " {report.spares_fitted.with_noun("spare was", "spares were")} fitted."
+  } else {
+    ""
+  }
+
+  "Night {report.night} took {dollars(report.earned)}.{booking} {wear}.{mending}"
 }
 
 fn outcome(visit: Visit, stars_gained: Int) -> Text {

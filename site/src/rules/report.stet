@@ -8,6 +8,7 @@ pub data Report {
   earned: Int,
   newly_tired: Int,
   newly_dead: Int,
+  spares_fitted: Int,
   visit: Visit?,
   stars_gained: Int,
 }
@@ -19,6 +20,7 @@ pub fn Report.new(before: Game, after: Game) -> Report {
     earned: after.cash - before.cash,
     newly_tired: newly(:tired, before, after),
     newly_dead: newly(:dead, before, after),
+    spares_fitted: before.stock.ids_in(:drawer).count(id => after.stock.places[id] is :in_set(_)),
     visit: before.takings().visit,
     stars_gained: after.stars - before.stars,
   }

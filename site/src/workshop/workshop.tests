@@ -40,6 +40,39 @@ test "with the box cleared, the morning moves no part, and the button still mend
   expect tonight(tab) == "$33" and not tab.is_checked(box)
 }
 
+fn report_after(tab: BrowserTab) -> Text {
+  pass_the_night(tab)
+  tab.texts(css("#report")).join("")
+}
+
+test "the report counts what wore out, even if it was replaced, and then any spares fitted" {
+  set_time_limit(120s)
+  (game, news) = each(
+    (tiring_supply(), "$33. 1 part grew tired. 1 spare was fitted."),
+    (moves.after(tiring_supply(), :mend_each_morning(false)), "$33. 1 part grew tired."),
+    (
+      self_mending(tv(tube: 58), [spare(:tube, 20)], last: tv(tube: 98)),
+      "$32. 1 part grew tired and 1 part died. 1 spare was fitted.",
+    ),
+    (
+      self_mending(tv(sweep: 50), [spare(:sweep, 0), spare(:tube, 0)], floor: [tv(tube: 100)]),
+      "$33. Nothing wore out.",
+    ),
+    (
+      self_mending(tv(power: 70, signal: 100), [tv()]),
+      "$3. Nothing wore out. 2 spares were fitted.",
+    ),
+  )
+
+  expect report_after(open_game(game)) == "Night 5 took {news}"
+}
+
+test "the report counts only its own morning's spares" {
+  tab = open_game(self_mending(tv(signal: 58), [spare(:signal, 57)]))
+  expect report_after(tab) == "Night 5 took $33. 1 part grew tired. 1 spare was fitted."
+  expect report_after(tab) == "Night 6 took $33. 1 part grew tired." and tonight(tab) == "$27"
+}
+
 fn shows_static(tab: BrowserTab) -> Bool {
   [cell(0, 0), cell(2, 1)].all(screen => {
     [0.2, 0.3, 0.6].all(down => vividness(color_under(tab, screen, 0.3, down)) < 12)
