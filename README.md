@@ -75,7 +75,7 @@ The ticket left these open:
 
 These are proved for every call that returns. All but the last three are about the code in site/src/rules.
 
-**Every part is in exactly one set, drawer or scrap bin, and keeps its wear when it's moved** (stock.stet, wall.stet, game.stet).
+**Every part is in exactly one set, drawer or scrap bin, and keeps its wear when it's moved** (stock.stet, wall.stet, mending.stet, game.stet).
 - A part in a set fits it, as the table above says, and has its socket to itself. That set hasn't been stripped.
 - No move loses a part. Only a won lot brings new ones, and only a show changes their wear.
 - A won lot delivers just the sets that it lists, each part with its listed wear. A bid leaves the wall, the other lots and the parts that you had as they were.
@@ -97,8 +97,13 @@ These are proved for every call that returns. All but the last three are about t
 - Cash is never negative. Only a show adds to it, and every show earns something.
 - A lot takes one bid, and is paid for only if it's won. A sure bid always wins.
 - The next frame is built whenever it's asked for and can be paid for. That costs exactly its price, and moves no set or part.
-- Undo, handed the game from before a job or Mend, brings it back exactly. Whatever it's handed, it can't change your cash, the sets and parts that you've bought or their wear, the lots, the offers, the bookings, the stars, the frame or the night.
+- Undo, handed the game from before a job, Mend or a change of the box, brings it back exactly. Whatever it's handed, it can't change your cash, the sets and parts that you've bought or their wear, the lots, the offers, the bookings, the stars, the frame or the night.
 - The game is finished by the first show with all 35 screens working, and stays finished.
+
+**With "Mend each morning" ticked, the morning is just as if you'd pressed Mend the wall first thing** (game.stet, moves.stet).
+- Apart from the box, the whole game is the same as after that show with the box clear, and then Mend for the sets on the wall. That covers each part's place and wear, the cash and the stars. That the button asks for those sets is only tested.
+- With the box clear, a show moves no part. That play is otherwise as it was before the box also rests on the five scripted games below.
+- Ticking or clearing it changes nothing else. It's clear in a new game, and no move but that one or Undo changes it.
 
 **A booking is settled exactly once, by the show of its night, and pays exactly when the wall has what it asked for** (bookings.stet, offers.stet, game.stet, moves.stet).
 - Each show from night 2 on brings two offers for the next morning, for two to four nights after it, which fit the frame.
@@ -109,6 +114,7 @@ These are proved for every call that returns. All but the last three are about t
 - A new game has no bookings or stars, so a player who accepts nothing gets just the frame's cars and the tips. The lots follow from the seed, the night and the frame alone.
 
 **If you only open each night, a booking is kept exactly when its forecast was "On course"** (forecast.stet, shortfall.stet).
+- That holds whether "Mend each morning" is ticked or clear, if it's left as it is.
 - Accepting changes no forecast. It's "Wears out first" exactly when the wall has the block now and won't then.
 - The block that's found for the outline has the fewest cells that would fall short, with ties settled as above. Just those cells are picked for marks, so there are none exactly when it's "On course". The list of causes is only tested.
 
@@ -124,9 +130,9 @@ These are proved for every call that returns. All but the last three are about t
 
 - The insides of those three functions are only tested, as is the check for a first visit. So it's only tested that a move isn't saved over another tab's. The browser has no lock, so if two tabs save at nearly the same moment, one move is dropped, and both go on from the other. In Chromium that happens at gaps of up to about 50 ms.
 - No claim says which move a button asks for, which earlier game Undo is handed, or what the page draws, apart from a fare's words.
-- Two things are checked as the page runs. Undo is refused if its game differs in more than where things are, and a save that breaks a rule about places, cells, cash, bookings or stars is refused when it's read. A save that's been edited within those rules is accepted, even if its night or cash is so large that no show can be added to it.
+- Two things are checked as the page runs. Undo is refused if its game differs in more than where things are and the box, and a save that breaks a rule about places, cells, cash, bookings or stars is refused when it's read. A save that's been edited within those rules is accepted, even if its night or cash is so large that no show can be added to it.
 - The claims take the prices, the wear rates and the frames' sizes and cars from the code's own tables.
-- A tab that's still running a version from before bookings drops the offers, bookings and stars when it saves.
+- A tab that's still running a version from before bookings drops the offers, bookings and stars when it saves. One from before "Mend each morning" doesn't mend, and clears the box when it saves.
 
 ## What's only tested
 
@@ -135,8 +141,9 @@ These are proved for every call that returns. All but the last three are about t
 - That five scripted games with no bookings end just as they did before there were any, and that a save from then opens unchanged.
 - The causes of a shortfall. On generated walls, renewing the blamed parts leaves only empty cells and wrong makes, and no good part is blamed.
 - Which spare Mend chooses. On generated walls, it leaves no spare that would help, and never lowers the takings.
+- The "Mend each morning" box on the page: by mouse, keyboard and finger, in an old save and across two tabs. That the show draws the wall as it opened, and that a reload during it mends once.
 - The advice. On generated cables, following it never worsens a screen, and ends at the best order.
-- Which cell Hang chooses, how far back Undo reaches, the box office's warning, the morning's report and the finale's dialog.
+- Which cell Hang chooses, how far back Undo reaches, the box office's warning, the morning's report with its count of spares, and the finale's dialog.
 - That the tower can outgrow its wear. A simple scripted player finishes each of 20 games in 14 to 42 nights.
 - The pixels of each fault on all four tapes, and that the flicker and the roll move on each.
 - That nothing moves with reduced motion, by day or during a show, on a grid of the canvas's pixels. A still show's sky, cars, fares, fireworks and lack of coins are read back on all four frames.
