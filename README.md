@@ -73,14 +73,16 @@ The ticket left these open:
 
 ## The rules, and what's proved
 
-These are proved for every call that returns. All but the last three are about the code in site/src/rules.
+These are proved, unless the code stops with an error. All but the last three are about the code in site/src/rules.
+
+A *job* is fitting, pulling, binning or keeping a part, or stripping, hanging, taking down or recabling a set. A *move* is a job, Mend, a change of "Mend each morning", Undo, a bid, accepting an offer, building a frame or a show.
 
 **Every part is in exactly one set, drawer or scrap bin, and keeps its wear when it's moved** (stock.stet, wall.stet, mending.stet, game.stet).
 - A part in a set fits it, as the table above says, and has its socket to itself. That set hasn't been stripped.
 - No move loses a part. Only a won lot brings new ones, and only a show changes their wear.
 - A won lot delivers just the sets that it lists, each part with its listed wear. A bid leaves the wall, the other lots and the parts that you had as they were.
 - A job that can be done is done, and one that can't changes nothing. It moves only the parts and sets that it names, and whatever was in the socket or cell that it fills. The other sets keep their cells and their order on the cable. No live part is binned unasked.
-- Mend leaves no socket with a worse grade, and neither takes from nor fits to a set that it wasn't asked to mend. It bins no live part, and takes none out of the bin.
+- Mend never turns a good socket tired or dead, or a tired one dead, and touches no set that it wasn't asked to mend. It bins no live part, and takes none out of the bin. That it fits any spare at all, by the button or in the morning, is only tested.
 - A show wears the live parts on the wall at their make's rate, and no others. A good part never dies without being tired first.
 
 **A signal fault affects only its own set and those downstream** (screens.stet).
@@ -97,16 +99,17 @@ These are proved for every call that returns. All but the last three are about t
 - Cash is never negative. Only a show adds to it, and every show earns something.
 - A lot takes one bid, and is paid for only if it's won. A sure bid always wins.
 - The next frame is built whenever it's asked for and can be paid for. That costs exactly its price, and moves no set or part.
-- Undo, handed the game from before a job, Mend or a change of the box, brings it back exactly. Whatever it's handed, it can't change your cash, the sets and parts that you've bought or their wear, the lots, the offers, the bookings, the stars, the frame or the night.
+- A job, Mend or a change of "Mend each morning" can be undone exactly. That the Undo button goes back to the right moment is only tested.
+- Undo can never change your cash, the sets and parts that you've bought or their wear, the lots, the offers, the bookings, the stars, the frame or the night.
 - The game is finished by the first show with all 35 screens working, and stays finished.
 
 **With "Mend each morning" ticked, the morning is just as if you'd pressed Mend the wall first thing** (game.stet, moves.stet).
-- Apart from the box, the whole game is the same as after that show with the box clear, and then Mend for the sets on the wall. That covers each part's place and wear, the cash and the stars. That the button asks for those sets is only tested.
-- With the box clear, a show moves no part. That play is otherwise as it was before the box also rests on the five scripted games below.
+- A show with the box ticked ends just like one with it clear, followed by Mend for every set on the wall. That covers each part's place and wear, the cash and the stars.
+- With the box clear, a show moves no part. That the rest of the game plays as it did before there was a box is only tested, by the five scripted games below.
 - Ticking or clearing it changes nothing else. It's clear in a new game, and no move but that one or Undo changes it.
 
 **A booking is settled exactly once, by the show of its night, and pays exactly when the wall has what it asked for** (bookings.stet, offers.stet, game.stet, moves.stet).
-- Each show from night 2 on brings two offers for the next morning, for two to four nights after it, which fit the frame.
+- Every show but the first is followed by a morning with two offers. Each is then two to four nights ahead, and fits the frame.
 - An offer is accepted unless its night is booked or cash is short of half its fee. That costs exactly half the fee, and a refusal changes nothing.
 - Only accepting makes a booking, and only its own night's show ends it. No two share a night.
 - That show adds the fee and the deposit exactly when a block of that width and height, anywhere on the wall, has the screens that the party asked for, before the night's wear.
@@ -116,21 +119,22 @@ These are proved for every call that returns. All but the last three are about t
 **If you only open each night, a booking is kept exactly when its forecast was "On course"** (forecast.stet, shortfall.stet).
 - That holds whether "Mend each morning" is ticked or clear, if it's left as it is.
 - Accepting changes no forecast. It's "Wears out first" exactly when the wall has the block now and won't then.
-- The block that's found for the outline has the fewest cells that would fall short, with ties settled as above. Just those cells are picked for marks, so there are none exactly when it's "On course". The list of causes is only tested.
+- The outline's block has the fewest cells that would fall short, with ties settled as above. Just those cells are marked, so no marks means "On course". The list of causes is only tested.
 
-**The page changes the saved game only by a move of the rules, by Undo or by starting over** (app.stet). This is proved of every handler, and rests on Stet's experimental model of a page.
-- Only three small functions write to the browser's storage. One is given just a game and the outcome of one move in it, one is given just a new game, and the third saves Mute.
-- Starting over comes only after you've agreed to it. A first visit is the one other way to a new game.
+**The page saves only the outcome of a move, or a new game** (app.stet). This covers every control, and rests on Stet's experimental model of a page.
+- Only three small functions write to the browser's storage. One saves a move, one saves a new game, and the third saves Mute.
+- Starting over comes only after you've agreed to it. You get a new game unasked on a first visit, or if your save can't be read, and those two cases are only tested.
 
-**No tune is begun while Mute is on** (sound.stet, app.stet). Only one function asks the speaker for a tune, and it never does so while Mute is on. No other file may use the browser's audio. That a tune is asked for at all, or cut short, is only tested.
+**No tune is begun while Mute is on** (sound.stet, app.stet). Only one function asks the speaker for a tune, and it never does so while Mute is on. No file but sound.stet may use the browser's audio. That sound.stet plays nothing but those tunes was only checked by hand. That a tune is asked for at all, or cut short, is only tested.
 
-**A car shows no fare but the admission** (paint/scene.stet, paint/visitors.stet). Whatever a show writes over a car is "+$" and the admission of the takings that it's given, or "Boo!" if that's nothing. Over a bus it's the fee and the deposit if the booking is kept, and otherwise "Boo!". That those are tonight's takings, and that each fare can be seen, is only tested.
+**A car shows no fare but the admission** (paint/scene.stet, paint/visitors.stet). Over a car, a show writes only the admission, as in "+$6", or "Boo!" if that's nothing. Over a bus, it writes only the fee plus the deposit, or "Boo!" if the booking is missed. That these are tonight's figures, and that each can be seen, is only tested.
 
 ## Where the proofs stop
 
-- The insides of those three functions are only tested, as is the check for a first visit. So it's only tested that a move isn't saved over another tab's. The browser has no lock, so if two tabs save at nearly the same moment, one move is dropped, and both go on from the other. In Chromium that happens at gaps of up to about 50 ms.
-- No claim says which move a button asks for, which earlier game Undo is handed, or what the page draws, apart from a fare's words.
+- The insides of the three functions that save are only tested. So it's only tested that a move isn't saved over another tab's. The browser has no lock, so if two tabs save at nearly the same moment, one move is dropped, and both go on from the other. In Chromium that happens at gaps of up to about 50 ms.
+- No claim says what the page draws, apart from a fare's words. Nor does one say which move a button asks for, such as that Mend the wall asks for every set on the wall.
 - Two things are checked as the page runs. Undo is refused if its game differs in more than where things are and the box, and a save that breaks a rule about places, cells, cash, bookings or stars is refused when it's read. A save that's been edited within those rules is accepted, even if its night or cash is so large that no show can be added to it.
+- If a save can't be read, the page says so and shows a new game, and your first move saves that in its place. The old text stays in the browser's storage as `tower.unread`, but the page can't bring it back.
 - The claims take the prices, the wear rates and the frames' sizes and cars from the code's own tables.
 - A tab that's still running a version from before bookings drops the offers, bookings and stars when it saves. One from before "Mend each morning" doesn't mend, and clears the box when it saves.
 
