@@ -23,3 +23,34 @@ Two other gaps are as README.md says, and the owner has already accepted them. O
 ### Noticed, and not a bug
 
 - At 1160 × 620, the advice covers the "Night 7:" of the label over a full tower's outline. The offer's card says the same.
+
+## 2027-01-08, a second review, at 4b478ef
+
+**One bug found.** This looked where the first review didn't, on the built site in Chromium.
+
+### Bug: after the browser restarts its graphics, signal faults vanish from the picture
+
+- **Input.** In a new game, click the left set, and pull its signal stage. Both screens show static. Then have Chromium restart its graphics process, as it does after a crash or a reset of the graphics driver. I forced that with the DevTools command `Browser.crashGpuProcess`.
+- **Right answer.** Once the canvas is back, both screens show static again. SPEC.md has "every weak component visible in the one giant picture", and README.md gives "static, here and downstream" for a dead or missing stage, and snow for a tired one.
+- **What it did.** The canvas came back and went on moving, with no message, but both screens showed a clear picture. The bench still said "Out: flickers and is all static", and Tonight was still $3. Snow goes too: six Pops, with the second's stage tired and the fourth's dead, all looked flawless while the sign asked $3. The lamps stayed right, but they're green on the sets downstream.
+- **How long.** It outlasted a show, a resize and starting over. Only a reload brought the static back. It happened in all three tries, with and without an accelerated canvas.
+
+### What else was tried, and held
+
+- **The workshop's words.** On 100 random walls, 4,508 comparisons with a separate model: each cell's label, the diagnosis and its culprit, nights left, the spares offered, the rings, the Cable list, the tabs' counts and the count of parts.
+- **Drawing.** All four tapes on six shapes of wall, from empty to full, for 4,500 frames with the clock anywhere up to a year. Windows from 1 × 1 to 7680 × 600. The script's memory stayed level over 5,000 frames. A chosen tape stays through Mend, Undo and a show.
+- **Thirteen window sizes,** from 320 × 568 to 3440 × 1300, with phones on their sides. Every control in every pane could be reached, and the page never scrolled sideways.
+- **A second press that could land on another control.** Enter, twice or held down, on nine buttons. A double tap on the last Build, and a double click on the finale's button with a bid under it. Dragging with the right or middle button moves nothing.
+- **Two things at once.** The finale arriving over the help, or over "Start a new game?". Starting over or clearing storage from another tab, with each pane open on a full tower.
+- **Old saves.** Six nights played on each of three earlier builds (b940292, efff75e and 51bc4bc) opened unchanged.
+
+### For the owner to decide
+
+1. **A browser that's killed loses the last moves, and the page doesn't say so.** I played four shows in half a minute, to night 5 with $84, and killed Chromium. Killed 1 or 10 seconds later, it reopened on night 1 with $40. After 30 or 70 seconds, or closed normally, it lost nothing. README.md says that the game is saved after every move, and doesn't name this limit, which `stet doc PAGES.saving` puts at up to a minute. Is that acceptable?
+
+### Noticed, and not a bug
+
+- On a phone, the page doesn't scroll while a finger carries a set, so one that's far down the floor can't be dragged to the wall. Hang doesn't need the wall in view.
+- On a phone, Open for the night takes the place of the last Build. A second tap about half a second later, too slow for a double tap, opens the show.
+- At 896 × 414, a large phone on its side, the scaffold's cells shrink to 25 × 21 px while there's a warning. At 1280 × 650, a three-line report covers part of the tower's top row.
+- With forced colors, the cells' borders hide most of the bulbs.
