@@ -29,6 +29,11 @@ LOOKS = """
     })
 """
 
+CHECKSUM = """
+    const { data } = pen.getImageData(0, 0, canvas.width, canvas.height)
+    return data.reduce((sum, byte) => (sum * 31 + byte) | 0, 0)
+"""
+
 
 def read(browser, script):
     return browser.evaluate(f"(() => {{ {PIXELS} {script} }})()")
@@ -60,5 +65,38 @@ def snow_and_static_come_back(motion):
             assert browser.texts(".total dd") == ["$16"]
 
 
+def steady_checksum(browser):
+    sums = []
+
+    def is_steady():
+        browser.evaluate("new Promise(requestAnimationFrame)")
+        sums.append(read(browser, CHECKSUM))
+        return sums[-3:] == sums[-1:] * 3
+
+    expect_soon(is_steady, True)
+    return sums[-1]
+
+
+# With less motion the scene stands still, so whatever a restart takes from it shows as a change.
+def every_pixel_comes_back(tape):
+    kinds = ["power", "tube", "sweep", "signal"]
+    faults = [{kind: wear} for kind in kinds for wear in [70, 100]]
+    with fresh_browser() as browser:
+        set_motion(browser, "reduce")
+        browser.open_game(save_of([{}] + faults, frame="tower", columns=5))
+        browser.evaluate(f"""
+            document.querySelector('#tab-cable').click()
+            const picker = document.querySelector('select')
+            picker.value = '{tape}'
+            picker.dispatchEvent(new Event('change', {{ bubbles: true }}))
+        """)
+        before = steady_checksum(browser)
+        restart_graphics(browser)
+        expect_soon(lambda: read(browser, CHECKSUM), before, seconds=5)
+        return before
+
+
 snow_and_static_come_back("no-preference")
 snow_and_static_come_back("reduce")
+scenes = {every_pixel_comes_back(tape) for tape in ["aquarium", "drive", "moonshot", "cat"]}
+assert len(scenes) == 4, "a tape wasn't played"
