@@ -8,27 +8,39 @@ import ./tapes/tapes { Tape }
 const noise_size = 128
 
 // `area` is the part of the scene that the picture covers. It `is_still` for someone who has asked
-// for less motion.
-pub type Picture { pen: Pen, noise: HTMLCanvasElement, area: Area, pub is_still: Bool = false }
-
-pub fn Picture.new() -> Picture? {
-  Picture { pen: try shapes.spare_pen(1, 1), noise: try paint_noise(), area: Area(0, 0, 1, 1) }
+// for less motion. A browser that restarts its graphics wipes every canvas, so the `noise` is kept
+// as plain pixels, and put on the `noise_pen`'s canvas for each frame.
+pub type Picture {
+  pen: Pen,
+  noise: ImageData,
+  noise_pen: Pen,
+  area: Area,
+  pub is_still: Bool = false,
 }
 
-fn paint_noise() -> HTMLCanvasElement? {
-  pen = try shapes.spare_pen(noise_size, noise_size)
+pub fn Picture.new() -> Picture? {
+  Picture {
+    pen: try shapes.spare_pen(1, 1),
+    noise: make_noise(),
+    noise_pen: try shapes.spare_pen(noise_size, noise_size),
+    area: Area(0, 0, 1, 1),
+  }
+}
+
+fn make_noise() -> ImageData {
+  var pixels = List<u8>()
   for i in 0..noise_size * noise_size {
-    gray = 15 + 225 * scatter(i, 0)
-    pen.fill_style = "rgb({gray} {gray} {gray})"
-    pen.fill_rect(i % noise_size, i / noise_size, 1, 1)
+    gray = u8((15 + 225 * scatter(i, 0)).round().to_int_clamped(0, 255))
+    pixels.extend([gray, gray, gray, 255])
   }
 
-  pen.canvas
+  ImageData(pixels, noise_size)
 }
 
 // A tape is drawn about the origin, in units that make the picture's shorter side 100 long.
 pub fn Picture.play(edit self, tape: Tape, area: Area, sharpness: F64, seconds: F64) {
   @area = area
+  @noise_pen.put_image_data(@noise, 0, 0)
   shapes.resize(@pen.canvas, area.width * sharpness, area.height * sharpness)
   (width, height) = (F64(@pen.canvas.width), F64(@pen.canvas.height))
   unit = min(width, height) / 100
@@ -57,6 +69,6 @@ pub fn Picture.snow(self, pen: Pen, piece: Area, opacity: F64, seconds: F64) {
   size = F64(noise_size / 2)
   (x, y) = ((scatter(beat, 1) * size).floor(), (scatter(beat, 2) * size).floor())
   pen.global_alpha = opacity
-  pen.draw_image(@noise, x, y, size, size, piece.x, piece.y, piece.width, piece.height)
+  pen.draw_image(@noise_pen.canvas, x, y, size, size, piece.x, piece.y, piece.width, piece.height)
   pen.global_alpha = 1
 }
