@@ -1,0 +1,62 @@
+// A killed browser keeps its files, but its texts go back to how they were at some earlier time.
+import json
+import test_tabs { BrowserTab, css, open_blank_tab, open_tab, wait }
+import ./rules/fixtures { booking, game_with, tv }
+import ./rules/game { Game }
+import ./rules/moves
+import ./visits { cash, open_game, pass_the_night, saved_game }
+
+with test_tabs
+
+type Texts = List<(Text, Text?)>
+
+fn texts_in(tab: BrowserTab) -> Texts {
+  tab.stored_keys(:local).map(key => (key, tab.stored(:local, key)))
+}
+
+fn kill_and_reopen(tab: BrowserTab, on_disk: Texts) -> BrowserTab {
+  tab.close()
+  reopened = open_blank_tab()
+  for key in reopened.stored_keys(:local) { reopened.store(:local, key, none) }
+  for (key, text) in on_disk { reopened.store(:local, key, text) }
+  reopened.set_frame_rate(1)
+  reopened.visit("/")
+  wait(1s)
+  reopened
+}
+
+type Loss = the_last_step | the_whole_visit | every_text
+
+test "every kind of move, and starting over, outlasts a kill, whichever texts are lost" {
+  set_time_limit(240s)
+  loss = each(Loss.all)
+  offers = [booking(:coach, 1, 1)]
+  var tab = open_game(
+    game_with([tv(tube: 70)], floor: [tv()], cash: 99, lots: Game(1).lots, night: 5, offers: offers)
+  )
+  at_first = texts_in(tab)
+  steps: List<List<Text>> = [
+    [css("#tab-bench"), "Strip for parts"],
+    ["Mend the wall", "Mend each morning", "Undo"],
+    ["Mend each morning"],
+    [css("#lot-barn .bid-sure")],
+    [css("#tab-bookings"), css("#accept-0")],
+    ["Build 4 × 3 for $50"],
+    ["Open for the night"],
+    ["New game", "Start over"],
+  ]
+
+  for controls in steps {
+    (before, on_disk) = (saved_game(tab), texts_in(tab))
+    for control in controls { tab.click(control) }
+    played = saved_game(tab)
+    expect played != before
+    tab = kill_and_reopen(tab, match loss {
+      :the_last_step => on_disk
+      :the_whole_visit => at_first
+      :every_text => []
+    })
+
+    expect saved_game(tab) == played and cash(tab) == "${played.cash}"
+  }
+}
