@@ -4,6 +4,7 @@ A game for the browser. You have two flickering televisions beside a desert high
 
     stet run --watch    # serves it at http://127.0.0.1:8080
     stet test           # needs Node 22.15 or later, and Chromium
+    stet test --scripts # also crashes and kills a real Chromium, and needs Python 3
     stet release        # writes the site to site/dist
 
 It's written in Stet, whose pages are experimental. It has only been tried in Chromium.
@@ -18,6 +19,8 @@ It's written in Stet, whose pages are experimental. It has only been tried in Ch
 6. **Bookings.** From night 3, promise a party a block of screens for a later night, and earn stars.
 
 A game takes about twenty nights, and is saved in the browser after every move. Undo goes back as far as the last bid, booking, new frame or show, but not past a reload or a move in another tab. The morning's report doesn't survive a reload either.
+
+If the browser is killed, any move made five seconds or more before is there when it's reopened, and so is starting over. The last five seconds may be lost. The game comes back from a backup a moment after the page opens, and no move can be made until that's been read. If a backup can't be written, the page says so.
 
 The finale is shown on the morning after the tower is first lit, and again if the page is reloaded before the next show.
 
@@ -122,7 +125,8 @@ A *job* is fitting, pulling, binning or keeping a part, or stripping, hanging, t
 - The outline's block has the fewest cells that would fall short, with ties settled as above. Just those cells are marked, so no marks means "On course". The list of causes is only tested.
 
 **The page saves only the outcome of a move, or a new game** (app.stet). This covers every control, and rests on Stet's experimental model of a page.
-- Only three small functions write to the browser's storage. One saves a move, one saves a new game, and the third saves Mute.
+- Only five small functions write to the browser's storage. They save a move, a new game, a game that's come back from the backup, the backup itself, and Mute.
+- Only a game that's been saved is backed up. That every move is, and that the backup comes back just when a kill has lost something, is only tested.
 - Starting over comes only after you've agreed to it. You get a new game unasked on a first visit, or if your save can't be read, and those two cases are only tested.
 
 **No tune is begun while Mute is on** (sound.stet, app.stet). Only one function asks the speaker for a tune, and it never does so while Mute is on. No file but sound.stet may use the browser's audio. That sound.stet plays nothing but those tunes was only checked by hand. That a tune is asked for at all, or cut short, is only tested.
@@ -131,7 +135,7 @@ A *job* is fitting, pulling, binning or keeping a part, or stripping, hanging, t
 
 ## Where the proofs stop
 
-- The insides of the three functions that save are only tested. So it's only tested that a move isn't saved over another tab's. The browser has no lock, so if two tabs save at nearly the same moment, one move is dropped, and both go on from the other. In Chromium that happens at gaps of up to about 50 ms.
+- The insides of the five functions that save are only tested. So it's only tested that a move isn't saved over another tab's. The browser has no lock, so if two tabs save at nearly the same moment, one move is dropped, and both go on from the other. In Chromium that happens at gaps of up to about 50 ms.
 - No claim says what the page draws, apart from a fare's words. Nor does one say which move a button asks for, such as that Mend the wall asks for every set on the wall.
 - Two things are checked as the page runs. Undo is refused if its game differs in more than where things are and the box, and a save that breaks a rule about places, cells, cash, bookings or stars is refused when it's read. A save that's been edited within those rules is accepted, even if its night or cash is so large that no show can be added to it.
 - If a save can't be read, the page says so and shows a new game, and your first move saves that in its place. The old text stays in the browser's storage as `tower.unread`, but the page can't bring it back.
@@ -150,6 +154,8 @@ A *job* is fitting, pulling, binning or keeping a part, or stripping, hanging, t
 - Which cell Hang chooses, how far back Undo reaches, the box office's warning, the morning's report with its count of spares, and the finale's dialog.
 - That the tower can outgrow its wear. A simple scripted player finishes each of 20 games in 14 to 42 nights.
 - The pixels of each fault on all four tapes, and that the flicker and the roll move on each.
+- That every pixel of a still scene comes back after Chromium restarts its graphics, on all four tapes, and that snow and static do on a moving one.
+- That three shows, and starting over, outlast a real Chromium's being killed. Each other kind of move is tried with a simulated kill. No test cuts the power.
 - That nothing moves with reduced motion, by day or during a show, on a grid of the canvas's pixels. A still show's sky, cars, fares, fireworks and lack of coins are read back on all four frames.
 - That each car and bus has room for its fare, on every frame and with any stars. Thirteen cars and a bus, the sign's stars and the Cable tab's marks are read back from the canvas.
 - That the motion setting takes effect at once, and doesn't change a show's length, its tune, or what it earns or wears.
@@ -160,7 +166,7 @@ No test hears the real speaker. Its notes, and that Mute cuts them short, were c
 
 ## The code
 
-In site/src, rules/ has no vars or views, paint/ draws the canvas, and workshop/ is the side panel. rules/moves.stet lists every move, and play.stet holds the saved game and makes them.
+In site/src, rules/ has no vars or views, paint/ draws the canvas, and workshop/ is the side panel. rules/moves.stet lists every move, and play.stet holds the saved game and makes them. backup.stet keeps a copy of it in a file. That's in place of storage's `:unsent` area, which a tab on an older version wouldn't share, and which doesn't say when it's done putting a game back.
 
 The page uses Stet's look, icons, tabs, dialog, tooltips, extra/data_table, extra/undo, and extra/sortable with its dragging. It leaves out these:
 - toasts, since the morning's report should stay until the next show.

@@ -9,6 +9,7 @@ def morning(browser):
     return browser.texts("#night, #cash, .tray")
 
 
+# The last show opened two seconds before this returns.
 def play_shows(browser, count):
     for _ in range(count):
         browser.click("Open for the night")
@@ -17,11 +18,13 @@ def play_shows(browser, count):
         time.sleep(1)
 
 
-def expect_to_outlast_a_kill(browser, seconds):
+def expect_to_outlast_a_kill(browser, seconds, on_reopening=""):
     before = morning(browser)
     time.sleep(seconds)
     browser.kill()
     browser.start()
+    browser.call("Page.enable")
+    browser.call("Page.addScriptToEvaluateOnNewDocument", source=on_reopening)
     browser.visit()
     expect_soon(lambda: morning(browser), before, seconds=10)
 
@@ -33,7 +36,7 @@ def shows_and_starting_over_are_kept():
         time.sleep(3)
         play_shows(browser, 3)
         assert morning(browser)[:2] == ["Night 4", "Cash: $73"]
-        expect_to_outlast_a_kill(browser, 4)
+        expect_to_outlast_a_kill(browser, 3)
 
         time.sleep(6)
         browser.click("New game")
@@ -42,4 +45,24 @@ def shows_and_starting_over_are_kept():
         expect_to_outlast_a_kill(browser, 5)
 
 
+def a_press_on_the_old_game_replaces_nothing():
+    press_at_once = """
+        const watcher = new MutationObserver(() => {
+            const button = document.querySelector('.box-office .primary')
+            if (!button) return
+            watcher.disconnect()
+            window.pressedOn = document.querySelector('#night').textContent
+            button.click()
+        })
+        watcher.observe(document, { childList: true, subtree: true })
+    """
+    with fresh_browser() as browser:
+        browser.visit()
+        time.sleep(6)
+        play_shows(browser, 2)
+        expect_to_outlast_a_kill(browser, 3, on_reopening=press_at_once)
+        assert browser.evaluate("pressedOn") == "Night 1"
+
+
 shows_and_starting_over_are_kept()
+a_press_on_the_old_game_replaces_nothing()

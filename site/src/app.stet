@@ -3,6 +3,7 @@ import icons { Icon }
 import widgets/dialog
 import widgets/tooltips
 import ./attention
+import ./backup
 import ./box_office { BoxOffice }
 import ./carrying
 import ./finale { Finale }
@@ -19,15 +20,33 @@ import ./workshop/workshop { Workshop }
 
 with Speaker = BrowserSpeaker {}
 
-// These cover every handler, including any that's added later. Two small functions in play.stet
-// write the saved game. One is given only the outcome of a move, and the other only a new game.
-claim never uses Storage.set except [play.save_over, play.save_afresh, sound.toggle_mute]
+// These cover every handler, including any that's added later. Three small functions in play.stet
+// write the saved game. One is given only the outcome of a move, one only a new game, and the third
+// only the game that a kill had lost.
+claim never uses Storage.set except [
+  play.save_over,
+  play.save_afresh,
+  play.save_restored,
+  backup.keep,
+  sound.toggle_mute,
+]
 
 claim before play.save_over(seen, next) {
   any moves.after(game, _) returned moved { game == seen and moved == next }
 }
 
 claim before play.save_afresh(game) { Game.new returned game }
+
+claim before play.save_restored(game) {
+  any backup.lost_game() returned lost { lost == game }
+}
+
+// Only a game that's been saved is backed up.
+claim before backup.keep(game) {
+  play.save_over(next: game) returned true
+    or play.save_afresh(fresh: game) called
+    or play.save_restored(lost: game) called
+}
 
 // Apart from the first, a new game is begun only once the player has agreed to lose the old one.
 claim never uses play.save_afresh except [play.start_over, play.begin_if_unsaved]

@@ -60,3 +60,41 @@ test "every kind of move, and starting over, outlasts a kill, whichever texts ar
     expect saved_game(tab) == played and cash(tab) == "${played.cash}"
   }
 }
+
+test "moves that were made after a recovery outlast a reload, and another kill" {
+  var tab = open_game(game_with([tv()]))
+  on_disk = texts_in(tab)
+  for _ in 0..2 { pass_the_night(tab) }
+  tab = kill_and_reopen(tab, on_disk)
+  pass_the_night(tab)
+  if each(false, true) { tab.reload() } else { tab = kill_and_reopen(tab, on_disk) }
+  expect tab.is_visible("Night 4") and cash(tab) == "$24"
+}
+
+test "the backup doesn't undo what an older version has saved since" {
+  tab = open_game(game_with([tv()]))
+  pass_the_night(tab)
+  newer = moves.after(saved_game(tab), :show)
+  tab.store(:local, "tower", json.encode(newer))
+  tab.reload()
+  wait(1s)
+  expect saved_game(tab) == newer and tab.is_visible("Night 3")
+}
+
+test "a backup that can't be read leaves the save alone, and play goes on" {
+  tab = open_game(game_with([tv()]))
+  tab.store_file(file_key, "static".bytes)
+  tab.reload()
+  pass_the_night(tab)
+  expect cash(tab) == "$8"
+}
+
+test "the page says that the backup failed, until one succeeds" {
+  tab = open_game(game_with([tv()]))
+  for is_full in [true, false] {
+    tab.set_storage_full(is_full)
+    tab.click("Mend each morning")
+    wait(1s)
+    expect tab.has_text(css("#report"), "The backup failed") == is_full
+  }
+}

@@ -1,6 +1,7 @@
 // The game that's being played, which is saved after every move.
 import storage
 import extra/undo
+import ./backup
 import ./rules/auction { Bid }
 import ./rules/game { Game, Job }
 import ./rules/moves { Move }
@@ -19,6 +20,9 @@ var history = new_history<Game>()
 var show: Show? = none
 pub var last_night: Report? = none
 
+// Until the backup has been read, a move might be made on an old game, and replace a newer one.
+var is_up_to_date = false
+
 live save = storage.slot("tower", @stand_in, on.outside_change: forget_the_past())
 
 pub live game = if @show is some(show) { show.before } else { @save.value }
@@ -36,12 +40,24 @@ fn new_history<T>() -> undo.History<T> { undo.History<T>.new(max_steps: Size.lar
 
 fn save_afresh(fresh: Game) { @save.set(fresh) }
 
-// Until the first game is saved, a reload would draw other lots.
+// Until the first game is saved, a reload would draw other lots. It isn't backed up, since a kill
+// may be why there's no save.
 task save_the_first_game { begin_if_unsaved() }
 
 fn begin_if_unsaved() {
   if @save.found is none and not @is_save_damaged { save_afresh(new_game()) }
 }
+
+task recover_from_a_kill {
+  if await backup.lost_game() is some(lost) {
+    save_restored(lost)
+    backup.keep(lost)
+  }
+
+  @is_up_to_date = true
+}
+
+fn save_restored(lost: Game) { @save.set(lost) }
 
 fn forget_the_past() {
   @last_night = none
@@ -51,15 +67,19 @@ fn forget_the_past() {
 pub fn start_over() {
   end_show()
   forget_the_past()
-  save_afresh(new_game())
+  fresh = new_game()
+  save_afresh(fresh)
+  backup.keep(fresh)
 }
 
 // Saves a move, and returns whether it changed anything.
 fn make_move(move: Move) -> ignorable Bool {
-  if @is_showing { return false }
+  if @is_showing or not @is_up_to_date { return false }
   seen = copy @game
   next = moves.after(seen, move)
-  next != seen and save_over(seen, next)
+  if next == seen or not save_over(seen, next) { return false }
+  backup.keep(next)
+  true
 }
 
 // If another tab has played on unheard, `next` follows from a game that's gone, so it's dropped and

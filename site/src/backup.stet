@@ -1,0 +1,41 @@
+// The game is saved as a text, which a browser can take a minute to write to disk. A file is
+// written at once, so one holds a copy, for when the browser is killed.
+import browser
+import json { Json }
+import storage
+import ./rules/game { Game }
+
+const file_key = "tower.backup"
+
+// A later backup has a larger `stamp`.
+data Backup { stamp: Int, game: Game }
+
+Backup is Json { is_saved = true }
+
+// This is a text too, so a kill that takes the save back to an earlier game takes this back with
+// it.
+live last_stamp = storage.slot("tower.stamp", 0)
+
+pub var has_failed = false
+
+// Call this just after the game has been saved. The stamps go by the clock, so that they still rise
+// when a kill has taken the last one back.
+pub fn keep(game: Game) {
+  now = Clock.now().ms()
+  @last_stamp.change(it => it = max(it + 1, now))
+  write(File([json.encode(Backup { stamp: @last_stamp.value, game })], file_key))
+}
+
+action write(file: File) {
+  overlap if running
+
+  @has_failed = not await Storage.set_file(file_key, file)
+}
+
+// The game that was last kept, if the save has since gone back to an earlier one.
+pub fn lost_game() -> Game? {
+  :found(file) = await Storage.get_file(file_key) else return none
+  backup = try json.try_decode<Backup>(try await Files.read_text(file))
+  @last_stamp.read_again()
+  if backup.stamp > @last_stamp.value { backup.game } else { none }
+}
