@@ -1,6 +1,8 @@
-import ./rules/fixtures { game_with, tv }
+import ./rules/bookings { Booking }
+import ./rules/fixtures { booking, game_with, spare, tv }
+import ./rules/forecast { Outlook }
 import ./rules/game { Job }
-import ./rules/parts { Grade }
+import ./rules/parts { Grade, Junk }
 
 test "a new player is sent to the auction, and then to the bench" {
   var game = Game(1)
@@ -72,4 +74,64 @@ test "advice on the cable never worsens a screen, and ends at the best order" (
   expect splice_advised(game) is none
   expect chain.count(screen => screen.is_flawless()) == good
   expect chain.count(screen => screen.is_working()) == good + min(tired, 1)
+}
+
+const ready =
+  "Cars pay for the screens inside the string of bulbs. Open for the night when you're ready."
+
+fn outlooks(game: Game) -> List<Outlook> {
+  game.bookings.map(booked => forecast.outlook(game, booked))
+}
+
+fn pop_and_regents(bookings: List<Booking>) -> Game {
+  hung = [tv(signal: 60), tv(model: :regent, signal: 58), tv(model: :regent)]
+  game_with(hung, night: 5, bookings: bookings)
+}
+
+test "a cable move that would cost a booking isn't advised" {
+  booked = pop_and_regents([booking(:collectors(:orbit), 1, 1)])
+  expect outlooks(booked) == [:on_course] and next_step(booked) == ready
+
+  var free = pop_and_regents([])
+  expect next_step(free)
+    == "Orbit Pop #1 spoils the sets after it. Send it to the end of the cable."
+  expect free.takings().total() == 15
+  free.work(:splice(0, 2))
+  expect free.takings().total() == 17
+}
+
+// The box is ticked, and the drawers have one new power supply.
+fn with_one_supply(hung: [Junk], bookings: List<Booking>, floor: [Junk] = []) -> Game {
+  var game = game_with(hung, floor: floor + [spare(:power, 0)], night: 5, bookings: bookings)
+  game.work(:strip(hung.size + floor.size))
+  game.set_mends_each_morning(true)
+  game
+}
+
+test "a Mend that would cost a booking isn't advised, but still works" {
+  hung = [tv(power: 58), tv(power: 70, tube: 70)]
+  var booked = with_one_supply(hung, [booking(:film_crew, 1, 1)])
+  expect outlooks(booked) == [:on_course] and next_step(booked) == ready
+  booked.mend(booked.wall.sets())
+  expect booked.stock.places[8] == :in_set(1) and outlooks(booked) == [:wears_out]
+  expect next_step(with_one_supply(hung, [])).ends_with("Press Mend the wall.")
+}
+
+test "nor is mending a set on the floor, if a booking counts on that spare" {
+  (hung, floor) = ([tv(power: 58)], [tv(power: 100)])
+  booked = with_one_supply(hung, [booking(:film_crew, 1, 1)], floor: floor)
+  expect outlooks(booked) == [:on_course]
+  expect next_step(booked)
+    == "Sets are waiting at the bench. Strip the worst for parts, then hang the rest."
+  expect next_step(with_one_supply(hung, [booking(:coach, 1, 1)], floor: floor))
+    .ends_with("then mend and hang the rest.")
+}
+
+test "the earliest booking that isn't on course is named, in place of opening" {
+  hung = [tv(power: 58)] + List.filled(5, tv())
+  coach = booking(:coach, 3, 2, night: 6)
+  crews = [8, 7].map(night => booking(:film_crew, 3, 2, night: night))
+  expect next_step(game_with(hung, night: 5, bookings: [coach] + crews))
+    == "The film crew's booking for night 7 isn't on course. See why in the Bookings tab."
+  expect next_step(game_with(hung, night: 5, bookings: [coach])) == ready
 }
