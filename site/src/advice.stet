@@ -1,47 +1,78 @@
 // One sentence about what's most worth doing next.
 import ./rules/chores
+import ./rules/forecast { outlook }
 import ./rules/game { Game }
+import ./rules/moves { Move }
 import ./rules/screens { Screen }
-import ./rules/stock { Stock }
 import ./words
 
+type Step = mend_wall | recable(set: Int, position: Int) | build | mend_and_hang | bid | open
+
 pub fn next_step(game: Game) -> Text {
-  chain = game.screens()
-  is_full = chain.size == game.wall.frame.cells().size
-  if chores.can_mend_wall(game) {
-    return "You have spares that would help. Press Mend the wall."
-  }
+  match choose(game) {
+    :mend_wall => "You have spares that would help. Press Mend the wall."
+    :recable(set, position) => {
+      sets = game.wall.sets()
+      remedy = if position == sets.size - 1 {
+        "Send it to the end of the cable."
+      } else {
+        "Move it down the cable, to just after {words.set_name(game.stock, sets[position])}."
+      }
 
-  if rewiring(game.stock, chain) is some(advice) { return advice }
-  if is_full and game.can_build() { return "The frame is full, and you can afford a bigger one." }
-  if not game.floor().is_empty() {
-    return "Sets are waiting at the bench. Strip the worst for parts, then mend and hang the rest."
+      "{words.set_name(game.stock, set)} spoils the sets after it. {remedy}"
+    }
+    :build => "The frame is full, and you can afford a bigger one."
+    :mend_and_hang =>
+      "Sets are waiting at the bench. Strip the worst for parts, then mend and hang the rest."
+    :bid if game.night == 1 =>
+      "Two flickering sets today, and a tower of 35 someday. Bid on a lot of junk to begin."
+    :bid => "Bid on a lot at the auction, for more sets and their parts."
+    :open =>
+      "Cars pay for the screens inside the string of bulbs. Open for the night when you're ready."
   }
-
-  if is_yet_to_bid(game) and game.night == 1 {
-    return "Two flickering sets today, and a tower of 35 someday. Bid on a lot of junk to begin."
-  }
-
-  if is_yet_to_bid(game) {
-    return "Bid on a lot at the auction, for more sets and their parts."
-  }
-
-  "Cars pay for the screens inside the string of bulbs. Open for the night when you're ready."
 }
 
-// Moves the last set whose signal stage comes before a better one. It passes only better stages,
-// since behind one that's as weak, it could lose its own picture.
-fn rewiring(stock: Stock, chain: [Screen]) -> Text? {
+fn choose(game: Game) -> Step {
+  // No Mend or cable move that's advised takes a booking off course.
+  claim if result == :mend_wall { costs_no_booking(game, :mend(game.wall.sets())) }
+  claim if result is :recable(set, position) {
+    costs_no_booking(game, :work(:splice(set, position)))
+  }
+
+  claim if result == :mend_and_hang {
+    every set in game.floor() { costs_no_booking(game, :mend([set])) }
+  }
+
+  // A player who's told to open for the night has no booking that would be missed.
+  claim if result == :open {
+    every booking in game.bookings { outlook(game, booking) == :on_course }
+  }
+
+  chain = game.screens()
+  is_full = chain.size == game.wall.frame.cells().size
+  if chores.can_mend_wall(game) { return :mend_wall }
+  if rewiring(chain) is some((set, position)) { return :recable(set, position) }
+  if is_full and game.can_build() { return :build }
+  if not game.floor().is_empty() { return :mend_and_hang }
+  if is_yet_to_bid(game) { :bid } else { :open }
+}
+
+spec fn costs_no_booking(game: Game, move: Move) -> Bool {
+  every booking in game.bookings {
+    if outlook(game, booking) == :on_course {
+      outlook(moves.after(game, move), booking) == :on_course
+    }
+  }
+}
+
+// The last set whose signal stage comes before a better one, and the position to move it to. It
+// passes only better stages, since behind one that's as weak, it could lose its own picture.
+fn rewiring(chain: [Screen]) -> (Int, Int)? {
   for at in reverse 0..chain.size {
     stage = chain[at].grades.signal
-    better = chain[at + 1..].last_where(later => later.grades.signal.beats(stage)) else continue
-    remedy = if better == chain[chain.size - 1] {
-      "Send it to the end of the cable."
-    } else {
-      "Move it down the cable, to just after {words.set_name(stock, better.set)}."
-    }
-
-    return "{words.set_name(stock, chain[at].set)} spoils the sets after it. {remedy}"
+    better =
+      chain[at + 1..].find_last_where(later => later.grades.signal.beats(stage)) else continue
+    return (chain[at].set, at + 1 + better)
   }
 
   none

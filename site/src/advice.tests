@@ -1,8 +1,9 @@
-import ./rules/bookings { Booking }
+import random
+import ./rules/bookings { Booking, Party, Visit }
 import ./rules/fixtures { booking, game_with, spare, tv }
 import ./rules/forecast { Outlook }
 import ./rules/game { Job }
-import ./rules/parts { Grade, Junk }
+import ./rules/parts { Grade, Junk, Model, Wear }
 
 test "a new player is sent to the auction, and then to the bench" {
   var game = Game(1)
@@ -134,4 +135,68 @@ test "the earliest booking that isn't on course is named, in place of opening" {
   expect next_step(game_with(hung, night: 5, bookings: [coach] + crews))
     == "The film crew's booking for night 7 isn't on course. See why in the Bookings tab."
   expect next_step(game_with(hung, night: 5, bookings: [coach])) == ready
+}
+
+// Up to six sets whose parts are near a change of grade, with a few spares and bookings, and
+// perhaps a set on the floor.
+fn precarious(seed: Int) -> Game {
+  var rng = random.new(seed), sets = List<Junk>(), bookings = List<Booking>()
+  (hung, waiting, stripped) = (rng.between(2, 6), rng.below(2), rng.below(2))
+  for _ in 0..hung + waiting + stripped {
+    wear = List.filled_by(4, _ => Wear([0, 0, 0, 0, 0, 58, 58, 70, 98, 100][rng.below(10)]))
+    model = [Model.pop, Model.pop, Model.regent][rng.below(3)]
+    sets.push(Junk { model, power: wear[0], tube: wear[1], sweep: wear[2], signal: wear[3] })
+  }
+
+  for night in 5..9 {
+    party = [Party.coach, Party.film_crew, Party.collectors(:orbit)][rng.below(3)]
+    if rng.chance(0.6) {
+      bookings.push(booking(party, rng.between(1, 2), 1, night: night))
+    }
+  }
+
+  var game = game_with(sets[..hung], floor: sets[hung..], night: 5, bookings: bookings.reversed())
+  for set in game.floor()[waiting..] { game.work(:strip(set)) }
+  game.set_mends_each_morning(rng.chance(0.7))
+  game
+}
+
+// This plays the shows, so that it doesn't rely on the forecast as the advice does.
+fn visits_ahead(game: Game) -> List<Visit> {
+  var later = copy game, visits = List<Visit>()
+  while not later.bookings.is_empty() {
+    if later.takings().visit is some(visit) { visits.push(visit) }
+    later.hold_show()
+  }
+
+  visits
+}
+
+// Each Mend or cable move that a player might make on reading the advice.
+fn moves_advised(game: Game) -> List<Move> {
+  if splice_advised(game) is some(job) { return [Move.work(job)] }
+  if next_step(game).contains("Mend the wall") { return [Move.mend(game.wall.sets())] }
+  if next_step(game).contains("mend") { game.floor().map(set => Move.mend([set])) } else { [] }
+}
+
+test "a player who does as the advice says loses no booking by it, and is warned of a miss" {
+  for seed in 0..2000 {
+    var game = precarious(seed)
+    loop {
+      before = visits_ahead(game)
+      outcomes = moves_advised(game).map(move => moves.after(game, move))
+      for outcome in outcomes {
+        after = visits_ahead(outcome)
+        expect before.filter(visit => visit.is_kept and not after.has(visit)) == []
+      }
+
+      game = outcomes.first_where(outcome => outcome != game) else break
+    }
+
+    if not game.floor().is_empty() { continue }
+    match visits_ahead(game).first_where(visit => not visit.is_kept) {
+      some(missed) => expect next_step(game).contains("for night {missed.booking.night} isn't")
+      none => expect next_step(game) == ready
+    }
+  }
 }
