@@ -39,6 +39,13 @@ With reduced motion, nothing on the canvas moves by itself. A tired coil then sh
 
 While Mute is on, the game starts no sound, and turning it on cuts short a tune that has begun.
 
+### The advice
+
+The advice gives the first of these that applies: Mend the wall, move a set down the cable, build, see to the sets on the floor, bid, and open for the night.
+
+- It passes over a Mend or a cable move that would take a booking off course. If mending a set on the floor would, by using a spare that a morning's mending needs, it says to hang the sets and not to mend them. The buttons work all the same.
+- In place of "Open for the night", it names the earliest booking that isn't on course, if there is one.
+
 ### Mending each morning
 
 While "Mend each morning" is ticked, each show ends, after its takings and its wear, with just what one press of Mend the wall would do.
@@ -76,7 +83,7 @@ The ticket left these open:
 
 ## The rules, and what's proved
 
-These are proved, unless the code stops with an error. All but the last three are about the code in site/src/rules.
+These are proved, unless the code stops with an error. All but the last four are about the code in site/src/rules.
 
 A *job* is fitting, pulling, binning or keeping a part, or stripping, hanging, taking down or recabling a set. A *move* is a job, Mend, a change of "Mend each morning", Undo, a bid, accepting an offer, building a frame or a show.
 
@@ -124,6 +131,10 @@ A *job* is fitting, pulling, binning or keeping a part, or stripping, hanging, t
 - Accepting changes no forecast. It's "Wears out first" exactly when the wall has the block now and won't then.
 - The outline's block has the fewest cells that would fall short, with ties settled as above. Just those cells are marked, so no marks means "On course". The list of causes is only tested.
 
+**The advice never chooses a cable move or a Mend that takes a booking off course** (advice.stet). That covers Mend the wall, and mending any one set on the floor. Stripping a set isn't covered.
+- It says to open for the night only if every booking is on course. A booking that it names is the earliest that isn't.
+- That it chooses a helpful step at all, and that its words match its choice, is only tested.
+
 **The page saves only the outcome of a move, or a new game** (app.stet). This covers every control, and rests on Stet's experimental model of a page.
 - Only five small functions write to the browser's storage. They save a move, a new game, a game that's come back from the backup, the backup itself, and Mute.
 - Only a game that's been saved is backed up. That every move is, and that the backup comes back just when a kill has lost something, is only tested.
@@ -150,7 +161,7 @@ A *job* is fitting, pulling, binning or keeping a part, or stripping, hanging, t
 - The causes of a shortfall. On generated walls, renewing the blamed parts leaves only empty cells and wrong makes, and no good part is blamed.
 - Which spare Mend chooses. On generated walls, it leaves no spare that would help, and never lowers the takings.
 - The "Mend each morning" box on the page: by mouse, keyboard and finger, in an old save and across two tabs. That the show draws the wall as it opened, and that a reload during it mends once.
-- The advice. On generated cables, following it never worsens a screen, and ends at the best order.
+- The advice. On generated cables, following it never worsens a screen, and with no bookings ends at the best order. On 2,000 small walls with bookings, following its words loses none of them.
 - Which cell Hang chooses, how far back Undo reaches, the box office's warning, the morning's report with its count of spares, and the finale's dialog.
 - That the tower can outgrow its wear. A simple scripted player finishes each of 20 games in 14 to 42 nights.
 - The pixels of each fault on all four tapes, and that the flicker and the roll move on each.

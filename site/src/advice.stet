@@ -1,4 +1,5 @@
 // One sentence about what's most worth doing next.
+import ./rules/bookings { Booking }
 import ./rules/chores
 import ./rules/forecast { outlook }
 import ./rules/game { Game }
@@ -6,7 +7,15 @@ import ./rules/moves { Move }
 import ./rules/screens { Screen }
 import ./words
 
-type Step = mend_wall | recable(set: Int, position: Int) | build | mend_and_hang | bid | open
+type Step =
+  | mend_wall
+  | recable(set: Int, position: Int)
+  | build
+  | mend_and_hang
+  | hang
+  | bid
+  | see_to(Booking)
+  | open
 
 pub fn next_step(game: Game) -> Text {
   match choose(game) {
@@ -24,9 +33,14 @@ pub fn next_step(game: Game) -> Text {
     :build => "The frame is full, and you can afford a bigger one."
     :mend_and_hang =>
       "Sets are waiting at the bench. Strip the worst for parts, then mend and hang the rest."
+    :hang => "Sets are waiting at the bench. Strip the worst for parts, then hang the rest."
     :bid if game.night == 1 =>
       "Two flickering sets today, and a tower of 35 someday. Bid on a lot of junk to begin."
     :bid => "Bid on a lot at the auction, for more sets and their parts."
+    :see_to(booking) => {
+      party = words.party_name(booking.party).lower_ascii()
+      "The {party}'s booking for night {booking.night} isn't on course. See why in the Bookings tab."
+    }
     :open =>
       "Cars pay for the screens inside the string of bulbs. Open for the night when you're ready."
   }
@@ -48,13 +62,45 @@ fn choose(game: Game) -> Step {
     every booking in game.bookings { outlook(game, booking) == :on_course }
   }
 
+  // A booking that's named is the earliest of those that would be.
+  claim if result is :see_to(named) {
+    game.bookings.has(named)
+      and outlook(game, named) != :on_course
+      and every booking in game.bookings {
+        booking.night >= named.night or outlook(game, booking) == :on_course
+      }
+  }
+
   chain = game.screens()
   is_full = chain.size == game.wall.frame.cells().size
-  if chores.can_mend_wall(game) { return :mend_wall }
-  if rewiring(chain) is some((set, position)) { return :recable(set, position) }
+  on_course = game.bookings.filter(booking => outlook(game, booking) == :on_course)
+  if chores.can_mend_wall(game) and keeps(on_course, game, :mend(game.wall.sets())) {
+    return :mend_wall
+  }
+
+  if rewiring(chain) is some((set, position))
+      and keeps(on_course, game, :work(:splice(set, position))) {
+    return :recable(set, position)
+  }
+
   if is_full and game.can_build() { return :build }
-  if not game.floor().is_empty() { return :mend_and_hang }
-  if is_yet_to_bid(game) { :bid } else { :open }
+  if not game.floor().is_empty() {
+    // A set on the floor may take a spare that a morning's mending was to have used.
+    can_mend = game.floor().all(set => keeps(on_course, game, :mend([set])))
+    return if can_mend { :mend_and_hang } else { :hang }
+  }
+
+  if is_yet_to_bid(game) { return :bid }
+  off_course = game.bookings.filter(booking => not on_course.has(booking))
+  if off_course.min_by(booking => booking.night) is some(first) { return :see_to(first) }
+  :open
+}
+
+// Whether these bookings, which are on course, still would be after a move.
+fn keeps(on_course: [Booking], game: Game, move: Move) -> Bool {
+  if on_course.is_empty() { return true }
+  next = moves.after(game, move)
+  next == game or on_course.all(booking => outlook(next, booking) == :on_course)
 }
 
 spec fn costs_no_booking(game: Game, move: Move) -> Bool {
