@@ -200,3 +200,23 @@ test "a player who does as the advice says loses no booking by it, and is warned
     }
   }
 }
+
+test "with a full frame, the floor is mentioned only for a part that the wall needs" {
+  expect next_step(game_with([tv(); 6], floor: [tv()], night: 5)) == ready
+  green = [tv(tube: 70)] + List.filled(5, tv())
+  expect next_step(game_with(green, floor: [tv()], night: 5))
+    == "Orbit Pop #7, on the floor, has a part that your wall needs. Strip it for spares."
+  expect next_step(game_with(green, floor: [tv(model: :comet), tv(tube: 60)], night: 5)) == ready
+  expect next_step(game_with([tv(); 5], floor: [tv()], night: 5))
+    == "Sets are waiting at the bench. Strip the worst for parts, then mend and hang the rest."
+}
+
+const all_dark = "No screen works, but a show still earns $3 in tips."
+
+test "with no working screen, the advice offers the tips, unless a booking would be missed" {
+  hung = [tv(power: 100); 2]
+  expect next_step(game_with(hung, night: 5)) == all_dark
+  expect next_step(game_with([], night: 5)) == all_dark
+  expect next_step(game_with(hung, night: 5, bookings: [booking(:coach, 1, 1, night: 6)]))
+    == "The coach party's booking for night 6 isn't on course. See why in the Bookings tab."
+}
