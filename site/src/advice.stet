@@ -71,6 +71,15 @@ fn choose(game: Game) -> Step {
       }
   }
 
+  // What the advice speaks of is there: a set to hang and a cell for it, and a screen that works.
+  claim if result is :mend_and_hang | :hang {
+    game.floor() != [] and game.wall.mounts.size != game.wall.frame.columns * game.wall.frame.rows
+  }
+
+  claim if result == :open {
+    any screen in game.screens() { screen.is_working() }
+  }
+
   chain = game.screens()
   is_full = chain.size == game.wall.frame.cells().size
   on_course = game.bookings.filter(booking => outlook(game, booking) == :on_course)

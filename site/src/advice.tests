@@ -220,3 +220,18 @@ test "with no working screen, the advice offers the tips, unless a booking would
   expect next_step(game_with(hung, night: 5, bookings: [booking(:coach, 1, 1, night: 6)]))
     == "The coach party's booking for night 6 isn't on course. See why in the Bookings tab."
 }
+
+test "whatever the advice speaks of is there, on any wall" {
+  for seed in 0..2000 {
+    game = precarious(seed)
+    advice = next_step(game)
+    if advice.contains("hang") { expect chores.best_free_cell(game) is not none }
+    if advice.contains("string of bulbs") { expect game.takings().admission() > 0 }
+    if advice.contains("$3 in tips") { expect game.takings().total() == 3 }
+    if advice.contains("Strip it") {
+      set = game.floor().first_where(set => advice.starts_with(words.set_name(game.stock, set)))
+        else panic("the advice names a set on the floor")
+      expect chores.can_mend_wall(moves.after(game, :work(:strip(set))))
+    }
+  }
+}
