@@ -44,7 +44,8 @@ While Mute is on, the game starts no sound, and turning it on cuts short a tune 
 The advice gives the first of these that applies: Mend the wall, move a set down the cable, build, see to the sets on the floor, bid, and open for the night.
 
 - It passes over a Mend or a cable move that would take a booking off course. If mending a set on the floor would, by using a spare that a morning's mending needs, it says to hang the sets and not to mend them. The buttons work all the same.
-- In place of "Open for the night", it names the earliest booking that isn't on course, if there is one.
+- With a full frame, it mentions the floor only if a set there has a part that the wall needs, which is one that the bench rings. It names the first such set, and says to strip it.
+- In place of "Open for the night", it names the earliest booking that isn't on course. If there's none, and no screen works, it says so, and that a show still earns $3 in tips.
 
 ### Mending each morning
 
@@ -133,7 +134,8 @@ A *job* is fitting, pulling, binning or keeping a part, or stripping, hanging, t
 
 **The advice never chooses a cable move or a Mend that takes a booking off course** (advice.stet). That covers Mend the wall, and mending any one set on the floor. Stripping a set isn't covered.
 - It says to open for the night only if every booking is on course. A booking that it names is the earliest that isn't.
-- That it chooses a helpful step at all, and that its words match its choice, is only tested.
+- It says to hang only with a set on the floor and a frame that isn't full, and that cars pay only if a screen works. It says that none works only if that's so.
+- That it chooses a helpful step at all, that a set to strip has a part that the wall needs, and that its words match its choice, is only tested.
 
 **The page saves only the outcome of a move, or a new game** (app.stet). This covers every control, and rests on Stet's experimental model of a page.
 - Only five small functions write to the browser's storage. They save a move, a new game, a game that's come back from the backup, the backup itself, and Mute.

@@ -5,6 +5,7 @@ import ./rules/forecast { outlook }
 import ./rules/game { Game }
 import ./rules/moves { Move }
 import ./rules/screens { Screen }
+import ./rules/takings { pity_tips }
 import ./words
 
 type Step =
@@ -13,8 +14,10 @@ type Step =
   | build
   | mend_and_hang
   | hang
+  | strip(set: Int)
   | bid
   | see_to(Booking)
+  | open_for_tips
   | open
 
 pub fn next_step(game: Game) -> Text {
@@ -34,6 +37,7 @@ pub fn next_step(game: Game) -> Text {
     :mend_and_hang =>
       "Sets are waiting at the bench. Strip the worst for parts, then mend and hang the rest."
     :hang => "Sets are waiting at the bench. Strip the worst for parts, then hang the rest."
+    :strip(set) => "{words.set_name(game.stock, set)}, on the floor, has a part that your wall needs. Strip it for spares."
     :bid if game.night == 1 =>
       "Two flickering sets today, and a tower of 35 someday. Bid on a lot of junk to begin."
     :bid => "Bid on a lot at the auction, for more sets and their parts."
@@ -41,6 +45,7 @@ pub fn next_step(game: Game) -> Text {
       party = words.party_name(booking.party).lower_ascii()
       "The {party}'s booking for night {booking.night} isn't on course. See why in the Bookings tab."
     }
+    :open_for_tips => "No screen works, but a show still earns {words.dollars(pity_tips)} in tips."
     :open =>
       "Cars pay for the screens inside the string of bulbs. Open for the night when you're ready."
   }
@@ -58,7 +63,7 @@ fn choose(game: Game) -> Step {
   }
 
   // A player who's told to open for the night has no booking that would be missed.
-  claim if result == :open {
+  claim if result is :open | :open_for_tips {
     every booking in game.bookings { outlook(game, booking) == :on_course }
   }
 
@@ -71,13 +76,15 @@ fn choose(game: Game) -> Step {
       }
   }
 
-  // What the advice speaks of is there: a set to hang and a cell for it, and a screen that works.
+  // What the advice speaks of is there: a set to hang and a cell for it, a set to strip, and a
+  // screen that works, or else none.
   claim if result is :mend_and_hang | :hang {
     game.floor() != [] and game.wall.mounts.size != game.wall.frame.columns * game.wall.frame.rows
   }
 
-  claim if result == :open {
-    any screen in game.screens() { screen.is_working() }
+  claim if result is :strip(set) { game.floor().has(set) }
+  claim if result is :open | :open_for_tips {
+    (result == :open) == any screen in game.screens() { screen.is_working() }
   }
 
   chain = game.screens()
@@ -93,7 +100,8 @@ fn choose(game: Game) -> Step {
   }
 
   if is_full and game.can_build() { return :build }
-  if not game.floor().is_empty() {
+  if is_full and chores.donor(game) is some(set) { return :strip(set) }
+  if not is_full and not game.floor().is_empty() {
     // A set on the floor may take a spare that a morning's mending was to have used.
     can_mend = game.floor().all(set => keeps(on_course, game, :mend([set])))
     return if can_mend { :mend_and_hang } else { :hang }
@@ -102,7 +110,7 @@ fn choose(game: Game) -> Step {
   if is_yet_to_bid(game) { return :bid }
   off_course = game.bookings.filter(booking => not on_course.has(booking))
   if off_course.min_by(booking => booking.night) is some(first) { return :see_to(first) }
-  :open
+  if chain.any(screen => screen.is_working()) { :open } else { :open_for_tips }
 }
 
 // Whether these bookings, which are on course, still would be after a move.

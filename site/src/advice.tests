@@ -80,6 +80,8 @@ test "advice on the cable never worsens a screen, and ends at the best order" (
 const ready =
   "Cars pay for the screens inside the string of bulbs. Open for the night when you're ready."
 
+const all_dark = "No screen works, but a show still earns $3 in tips."
+
 fn outlooks(game: Game) -> List<Outlook> {
   game.bookings.map(booked => forecast.outlook(game, booked))
 }
@@ -139,7 +141,7 @@ test "the earliest booking that isn't on course is named, in place of opening" {
 
 // Up to six sets whose parts are near a change of grade, with a few spares and bookings, and
 // perhaps a set on the floor.
-fn precarious(seed: Int) -> Game {
+fn precarious(seed: Int, booked_odds: F64 = 0.6) -> Game {
   var rng = random.new(seed), sets = List<Junk>(), bookings = List<Booking>()
   (hung, waiting, stripped) = (rng.between(2, 6), rng.below(2), rng.below(2))
   for _ in 0..hung + waiting + stripped {
@@ -150,7 +152,7 @@ fn precarious(seed: Int) -> Game {
 
   for night in 5..9 {
     party = [Party.coach, Party.film_crew, Party.collectors(:orbit)][rng.below(3)]
-    if rng.chance(0.6) {
+    if rng.chance(booked_odds) {
       bookings.push(booking(party, rng.between(1, 2), 1, night: night))
     }
   }
@@ -196,7 +198,8 @@ test "a player who does as the advice says loses no booking by it, and is warned
     if not game.floor().is_empty() { continue }
     match visits_ahead(game).first_where(visit => not visit.is_kept) {
       some(missed) => expect next_step(game).contains("for night {missed.booking.night} isn't")
-      none => expect next_step(game) == ready
+      none => expect next_step(game)
+        == if game.takings().admission() > 0 { ready } else { all_dark }
     }
   }
 }
@@ -211,8 +214,6 @@ test "with a full frame, the floor is mentioned only for a part that the wall ne
     == "Sets are waiting at the bench. Strip the worst for parts, then mend and hang the rest."
 }
 
-const all_dark = "No screen works, but a show still earns $3 in tips."
-
 test "with no working screen, the advice offers the tips, unless a booking would be missed" {
   hung = [tv(power: 100); 2]
   expect next_step(game_with(hung, night: 5)) == all_dark
@@ -222,8 +223,9 @@ test "with no working screen, the advice offers the tips, unless a booking would
 }
 
 test "whatever the advice speaks of is there, on any wall" {
+  odds = each(0.0, 0.6)
   for seed in 0..2000 {
-    game = precarious(seed)
+    game = precarious(seed, booked_odds: odds)
     advice = next_step(game)
     if advice.contains("hang") { expect chores.best_free_cell(game) is not none }
     if advice.contains("string of bulbs") { expect game.takings().admission() > 0 }
