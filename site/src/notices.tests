@@ -1,0 +1,57 @@
+import test_tabs { BrowserTab, css }
+import ./rules/fixtures { booking, game_with, spare, tv }
+import ./rules/wall { Frame }
+import ./visits { cell, open_bookings, pass_the_night }
+
+with test_tabs
+
+// The morning of night 6 on a full frame, with the longest kind of report and a booking outlined.
+// The booking can't be kept, so the box office warns of it if it's for tonight.
+fn busy_morning(frame: Frame, is_warned: Bool) -> BrowserTab {
+  hung = [tv(power: 58, tube: 98), tv(sweep: 58), tv(sweep: 100)]
+    + List.filled(frame.cells().size - 3, tv())
+  night = if is_warned { 6 } else { 7 }
+  bookings =
+    [5, night].map(booked => booking(:collectors(:kuro), frame.columns, frame.rows, night: booked))
+  spares = [spare(:power, 0), spare(:sweep, 0)]
+  var game = game_with(hung, floor: spares, frame: frame, night: 5, bookings: bookings, stars: 5)
+  for set in game.floor() { game.work(:strip(set)) }
+  game.set_mends_each_morning(true)
+  tab = open_bookings(game)
+  tab.set_frame_rate(1)
+  pass_the_night(tab)
+  tab.click(css("#booking-{night}"))
+  for news in ["booed", "2 parts grew tired and 1 part died", "2 spares were fitted"] {
+    expect tab.has_text(css("#report"), news)
+  }
+
+  expect tab.has_text(css("#warning"), "you'll miss it") == is_warned
+  tab
+}
+
+// How many of the cells and the outline's label are under a notice.
+fn covered(tab: BrowserTab) -> Int {
+  notices = [css("#advice"), css("#report")].map(notice => tab.bounding_box(notice))
+  tab.bounding_boxes(css(".cell, #outline p"))
+    .count(box => notices.any(notice => notice.overlaps(box)))
+}
+
+test "on a laptop, the notices cover none of the tower or its label, and leave it its size" {
+  set_time_limit(120s)
+  is_warned = each(false, true)
+  tab = busy_morning(:tower, is_warned)
+  expect tab.count(css(".cell, #outline p")) == 36
+
+  // The last figure is a cell's height, in pixels, when the notices lay over the sky.
+  laptops = if is_warned {
+    [(1280, 650, 49.5), (1160, 620, 46.5)]
+  } else {
+    [(1280, 650, 54.3), (1160, 620, 51.3)]
+  }
+
+  for (width, height, cell_height) in laptops {
+    tab.resize(width, height)
+    expect covered(tab) == 0
+    expect tab.bounding_box(cell(0, 0)).height > 0.97 * cell_height
+  }
+}
