@@ -55,3 +55,27 @@ test "on a laptop, the notices cover none of the tower or its label, and leave i
     expect tab.bounding_box(cell(0, 0)).height > 0.97 * cell_height
   }
 }
+
+// A label can stand on any cell and reach past the wall's sides, so only what's below the wall is
+// safe.
+test "in any window and on any frame, the notices are whole, and clear of wherever a label can be" {
+  set_time_limit(240s)
+  tab = busy_morning(each(Frame.all), true)
+  for width in [320, 895, 896, 1151, 1152, 1366, 2560] {
+    for height in [400, 620, 900, 1600] {
+      tab.resize(width, height)
+      expect covered(tab) == 0
+      cells = tab.bounding_boxes(css(".cell"))
+      wall_bottom = cells[0].y + cells[0].height
+      (advice, report) = (tab.bounding_box(css("#advice")), tab.bounding_box(css("#report")))
+      for notice in [advice, report] {
+        expect notice.y >= wall_bottom
+          and notice.width >= 280
+          and notice.x + notice.width <= F64(width)
+        expect not notice.overlaps(tab.bounding_box(css(".box-office")))
+      }
+
+      expect not advice.overlaps(report)
+    }
+  }
+}
