@@ -35,6 +35,8 @@ The brief doesn't say what a *working* screen is. Here it has no dead or missing
 
 The Cable tab draws the cable thinly over the wall, and marks each set whose own signal stage is tired, dead or missing. The sets that it spoils aren't marked.
 
+The advice and the morning's report are always below the wall, so they never cover a cell or an outline's label. In a wide window they lie over the road, and a long report can dim the tip jar and the scrap bin.
+
 With reduced motion, nothing on the canvas moves by itself. A tired coil then shows as a black bar across its screen, and a tired power supply as a dim screen with a dark band. A show is one still scene: the sky is dark, every car is parked with its fare or "Boo!" over it, as is any bus, and fireworks hang in the sky if the whole frame is lit. The setting takes effect at once, and never changes a show's length, its sound, or what it earns or wears.
 
 While Mute is on, the game starts no sound, and turning it on cuts short a tune that has begun.
@@ -167,6 +169,7 @@ A *job* is fitting, pulling, binning or keeping a part, or stripping, hanging, t
 - Which cell Hang chooses, how far back Undo reaches, the box office's warning, the morning's report with its count of spares, and the finale's dialog.
 - That the tower can outgrow its wear. A simple scripted player finishes each of 20 games in 14 to 42 nights.
 - The pixels of each fault on all four tapes, and that the flicker and the roll move on each.
+- That the notices keep clear of the wall, in 28 sizes of window on every frame, and leave the tower its size on a laptop.
 - That every pixel of a still scene comes back after Chromium restarts its graphics, on all four tapes, and that snow and static do on a moving one.
 - That three shows, and starting over, outlast a real Chromium's being killed. Each other kind of move is tried with a simulated kill. No test cuts the power.
 - That nothing moves with reduced motion, by day or during a show, on a grid of the canvas's pixels. A still show's sky, cars, fares, fireworks and lack of coins are read back on all four frames.
