@@ -49,6 +49,8 @@ The advice gives the first of these that applies: Mend the wall, move a set down
 - With a full frame, it mentions the floor only if a set there has a part that the wall needs, which is one that the bench rings. It names the first such set, and says to strip it.
 - In place of "Open for the night", it names the earliest booking that isn't on course. If there's none, and no screen works, it says so, and that a show still earns $3 in tips.
 
+With "Mend each morning" ticked, a booking on course and a cell free, the advice runs a forecast for each set on the floor that could be mended. With five bookings, a press then took under 0.1 s with 10 such sets, 0.2 s with 40, and 4 s with 600.
+
 ### Mending each morning
 
 While "Mend each morning" is ticked, each show ends, after its takings and its wear, with just what one press of Mend the wall would do.
@@ -154,6 +156,7 @@ A *job* is fitting, pulling, binning or keeping a part, or stripping, hanging, t
 - No claim says what the page draws, apart from a fare's words. Nor does one say which move a button asks for, such as that Mend the wall asks for every set on the wall.
 - Two things are checked as the page runs. Undo is refused if its game differs in more than where things are and the box, and a save that breaks a rule about places, cells, cash, bookings or stars is refused when it's read. A save that's been edited within those rules is accepted, even if its night or cash is so large that no show can be added to it.
 - If a save can't be read, the page says so and shows a new game, and your first move saves that in its place. The old text stays in the browser's storage as `tower.unread`, but the page can't bring it back.
+- The backup is read only as the page opens. If the browser won't give it up then, the page goes on from the save that it has.
 - The claims take the prices, the wear rates and the frames' sizes and cars from the code's own tables.
 - A tab that's still running a version from before bookings drops the offers, bookings and stars when it saves. One from before "Mend each morning" doesn't mend, and clears the box when it saves.
 

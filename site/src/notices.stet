@@ -9,7 +9,7 @@ pub view Notices() {
     if not play.is_showing { <p id="advice">{advice.next_step(play.game)}</p> }
     <p id="report" role="status">
       if play.is_save_damaged { "Your saved game couldn't be read, so this is a new one." }
-      if backup.has_failed { "The backup failed, so a crash may lose your last moves. " }
+      if backup.has_failed { " The backup failed, so a crash may lose your last moves. " }
       if not play.is_showing and play.last_night is some(report) { {words.morning_news(report)} }
     </p>
     if play.is_showing {

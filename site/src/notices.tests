@@ -79,3 +79,20 @@ test "in any window and on any frame, the notices are whole, and clear of wherev
     }
   }
 }
+
+test "the advice follows a Mend that it had passed over, and its Undo" {
+  hung = [tv(power: 58), tv(power: 70, tube: 70)]
+  var game =
+    game_with(hung, floor: [spare(:power, 0)], night: 5, bookings: [booking(:film_crew, 1, 1)])
+  game.work(:strip(2))
+  game.set_mends_each_morning(true)
+  tab = open_bookings(game)
+  expect tab.has_text(css("#advice"), "Open for the night")
+  tab.click("Mend the wall")
+  expect tab.texts(css(".outlook")) == ["Wears out first"]
+  expect tab.texts(css("#advice"))
+    == ["The film crew's booking for night 7 isn't on course. See why in the Bookings tab."]
+  tab.click("Undo")
+  expect tab.texts(css(".outlook")) == ["On course"]
+  expect tab.has_text(css("#advice"), "Open for the night")
+}
