@@ -20,7 +20,7 @@ It's written in Stet, whose pages are experimental. It has only been tried in Ch
 
 A game takes about twenty nights, and is saved in the browser after every move. Undo goes back as far as the last bid, booking, new frame or show, but not past a reload or a move in another tab. The morning's report doesn't survive a reload either.
 
-If the browser is killed, any move made five seconds or more before is there when it's reopened, and so is starting over. The last five seconds may be lost. The game comes back from a backup a moment after the page opens, and no move can be made until that's been read. If a backup can't be written, the page says so.
+If the browser is killed, any move made five seconds or more before is there when it's reopened, and so is starting over. The last five seconds may be lost. The game comes back from a backup a moment after the page opens, and replaces the older one that's shown until then, along with any move made on it. If a backup can't be written, the page says so.
 
 The finale is shown on the morning after the tower is first lit, and again if the page is reloaded before the next show.
 

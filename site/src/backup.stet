@@ -16,26 +16,35 @@ Backup is Json { is_saved = true }
 // it.
 live last_stamp = storage.slot("tower.stamp", 0)
 
+var is_read = false
 pub var has_failed = false
 
-// Call this just after the game has been saved. The stamps go by the clock, so that they still rise
-// when a kill has taken the last one back.
-pub fn keep(game: Game) {
+// Call this just after the game has been saved.
+pub fn keep(game: Game) { write(game) }
+
+action write(game: Game) {
+  restart if running
+
+  // A move in the page's first moments may be made on an old game, and mustn't replace a newer one.
+  await until @is_read
+
+  // The stamps go by the clock, so that they still rise when a kill has taken the last one back.
   now = Clock.now().ms()
   @last_stamp.change(it => it = max(it + 1, now))
-  write(File([json.encode(Backup { stamp: @last_stamp.value, game })], file_key))
-}
-
-action write(file: File) {
-  overlap if running
-
+  file = File([json.encode(Backup { stamp: @last_stamp.value, game })], file_key)
   @has_failed = not await Storage.set_file(file_key, file)
 }
 
 // The game that was last kept, if the save has since gone back to an earlier one.
 pub fn lost_game() -> Game? {
-  :found(file) = await Storage.get_file(file_key) else return none
-  backup = try json.try_decode<Backup>(try await Files.read_text(file))
+  found = await read_backup()
+  @is_read = true
   @last_stamp.read_again()
+  backup = try found
   if backup.stamp > @last_stamp.value { backup.game } else { none }
+}
+
+fn read_backup() -> Backup? {
+  :found(file) = await Storage.get_file(file_key) else return none
+  json.try_decode<Backup>(try await Files.read_text(file))
 }

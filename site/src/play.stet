@@ -20,9 +20,6 @@ var history = new_history<Game>()
 var show: Show? = none
 pub var last_night: Report? = none
 
-// Until the backup has been read, a move might be made on an old game, and replace a newer one.
-var is_up_to_date = false
-
 live save = storage.slot("tower", @stand_in, on.outside_change: forget_the_past())
 
 pub live game = if @show is some(show) { show.before } else { @save.value }
@@ -49,12 +46,11 @@ fn begin_if_unsaved() {
 }
 
 task recover_from_a_kill {
-  if await backup.lost_game() is some(lost) {
-    save_restored(lost)
-    backup.keep(lost)
-  }
-
-  @is_up_to_date = true
+  lost = await backup.lost_game() else return
+  end_show()
+  forget_the_past()
+  save_restored(lost)
+  backup.keep(lost)
 }
 
 fn save_restored(lost: Game) { @save.set(lost) }
@@ -74,7 +70,7 @@ pub fn start_over() {
 
 // Saves a move, and returns whether it changed anything.
 fn make_move(move: Move) -> ignorable Bool {
-  if @is_showing or not @is_up_to_date { return false }
+  if @is_showing { return false }
   seen = copy @game
   next = moves.after(seen, move)
   if next == seen or not save_over(seen, next) { return false }
