@@ -1,6 +1,6 @@
 import random
 import ./rules/bookings { Booking, Party, Visit }
-import ./rules/fixtures { booking, game_with, spare, tv }
+import ./rules/fixtures { booking, game_with, tv, with_one_supply }
 import ./rules/forecast { Outlook }
 import ./rules/game { Job }
 import ./rules/parts { Grade, Junk, Model, Wear }
@@ -103,14 +103,6 @@ test "a cable move that would cost a booking isn't advised" {
   expect free.takings().total() == 17
 }
 
-// The box is ticked, and the drawers have one new power supply.
-fn with_one_supply(hung: [Junk], bookings: List<Booking>, floor: [Junk] = []) -> Game {
-  var game = game_with(hung, floor: floor + [spare(:power, 0)], night: 5, bookings: bookings)
-  game.work(:strip(hung.size + floor.size))
-  game.set_mends_each_morning(true)
-  game
-}
-
 test "a Mend that would cost a booking isn't advised, but still works" {
   hung = [tv(power: 58), tv(power: 70, tube: 70)]
   var booked = with_one_supply(hung, [booking(:film_crew, 1, 1)])
@@ -157,10 +149,14 @@ fn precarious(seed: Int, booked_odds: F64 = 0.6) -> Game {
     }
   }
 
-  var game = game_with(sets[..hung], floor: sets[hung..], night: 5, bookings: bookings.reversed())
-  for set in game.floor()[waiting..] { game.work(:strip(set)) }
-  game.set_mends_each_morning(rng.chance(0.7))
-  game
+  game_with(
+    sets[..hung],
+    floor: sets[hung..hung + waiting],
+    spares: sets[hung + waiting..],
+    night: 5,
+    bookings: bookings.reversed(),
+    mends_each_morning: rng.chance(0.7),
+  )
 }
 
 // This plays the shows, so that it doesn't rely on the forecast as the advice does.

@@ -1,5 +1,5 @@
 import test_tabs { BrowserTab, css }
-import ./rules/fixtures { booking, game_with, spare, tv }
+import ./rules/fixtures { booking, game_with, spare, tv, with_one_supply }
 import ./rules/wall { Frame }
 import ./visits { cell, open_bookings, pass_the_night }
 
@@ -13,10 +13,15 @@ fn busy_morning(frame: Frame, is_warned: Bool) -> BrowserTab {
   night = if is_warned { 6 } else { 7 }
   bookings =
     [5, night].map(booked => booking(:collectors(:kuro), frame.columns, frame.rows, night: booked))
-  spares = [spare(:power, 0), spare(:sweep, 0)]
-  var game = game_with(hung, floor: spares, frame: frame, night: 5, bookings: bookings, stars: 5)
-  for set in game.floor() { game.work(:strip(set)) }
-  game.set_mends_each_morning(true)
+  game = game_with(
+    hung,
+    spares: [spare(:power, 0), spare(:sweep, 0)],
+    frame: frame,
+    night: 5,
+    bookings: bookings,
+    stars: 5,
+    mends_each_morning: true,
+  )
   tab = open_bookings(game)
   tab.set_frame_rate(1)
   pass_the_night(tab)
@@ -82,11 +87,7 @@ test "in any window and on any frame, the notices are whole, and clear of wherev
 
 test "the advice follows a Mend that it had passed over, and its Undo" {
   hung = [tv(power: 58), tv(power: 70, tube: 70)]
-  var game =
-    game_with(hung, floor: [spare(:power, 0)], night: 5, bookings: [booking(:film_crew, 1, 1)])
-  game.work(:strip(2))
-  game.set_mends_each_morning(true)
-  tab = open_bookings(game)
+  tab = open_bookings(with_one_supply(hung, [booking(:film_crew, 1, 1)]))
   expect tab.has_text(css("#advice"), "Open for the night")
   tab.click("Mend the wall")
   expect tab.texts(css(".outlook")) == ["Wears out first"]

@@ -18,11 +18,13 @@ pub fn tv(
   Junk { model, power, tube, sweep, signal }
 }
 
-// The `hung` sets fill the frame from its bottom left, and are cabled in that order. Only its own
-// module can build a Game, so this one is read from a save.
+// The `hung` sets fill the frame from its bottom left, and are cabled in that order. The sets on
+// the `floor` are numbered next, and then the `spares`, which are stripped for their parts. Only
+// its own module can build a Game, so this one is read from a save.
 pub fn game_with(
   hung: [Junk],
   floor: [Junk] = [],
+  spares: [Junk] = [],
   frame: Frame = :crates,
   cash: Int = 0,
   lots: List<Lot> = [],
@@ -30,11 +32,17 @@ pub fn game_with(
   offers: List<Booking> = [],
   bookings: List<Booking> = [],
   stars: Stars = 0,
+  mends_each_morning: Bool = false,
 ) -> Game {
   var stock = Stock(), wall = Wall()
   while wall.frame != frame { wall.enlarge() }
   for i, junk in hung { wall.hang(stock.receive(junk), frame.cells()[i]) }
   stock.receive_all(floor)
+  for junk in spares {
+    set = stock.receive(junk)
+    stock.strip(set)
+  }
+
   save = json.fill(
     `{"stock": ?, "wall": ?, "lots": ?, "cash": ?, "night": ?, "seed": 1, "offers": ?, "bookings": ?, "stars": ?}`,
     stock,
@@ -46,7 +54,9 @@ pub fn game_with(
     bookings,
     stars,
   )
-  json.try_decode<Game>(save) else panic("the fixture isn't a valid save")
+  var game = json.try_decode<Game>(save) else panic("the fixture isn't a valid save")
+  game.set_mends_each_morning(mends_each_morning)
+  game
 }
 
 pub fn booking(party: Party, width: Int, height: Int, night: Int = 7) -> Booking {
@@ -71,7 +81,7 @@ pub fn spare(kind: Kind, wear: Wear) -> Junk {
 }
 
 // Six sets on the morning of night 5, with $0 and the box ticked. The first set's parts are 0 to 3
-// and the last's are 20 to 23. The sets on the `floor` come next, and then the stripped `spares`.
+// and the last's are 20 to 23.
 pub fn self_mending(
   first: Junk,
   spares: [Junk],
@@ -80,10 +90,27 @@ pub fn self_mending(
   bookings: List<Booking> = [],
 ) -> Game {
   hung = [first, tv(), tv(), tv(), tv(), last]
-  var game = game_with(hung, floor: floor + spares, night: 5, bookings: bookings)
-  for set in game.floor()[floor.size..] { game.work(:strip(set)) }
-  game.set_mends_each_morning(true)
-  game
+  game_with(
+    hung,
+    floor: floor,
+    spares: spares,
+    night: 5,
+    bookings: bookings,
+    mends_each_morning: true,
+  )
+}
+
+// The morning of night 5, with the box ticked and one new power supply in the drawers.
+pub fn with_one_supply(hung: [Junk], bookings: List<Booking>, floor: [Junk] = []) -> Game {
+  spares = [spare(:power, 0)]
+  game_with(
+    hung,
+    floor: floor,
+    spares: spares,
+    night: 5,
+    bookings: bookings,
+    mends_each_morning: true,
+  )
 }
 
 // A well-worn 4 × 3 wall with a shuffled cable and a part pulled, and one booking by this party.
@@ -109,9 +136,14 @@ pub fn random_game(seed: Int, party: Party, is_ticked: Bool) -> Game {
     donors.push(Junk { model, power: wear, tube: wear, sweep: wear, signal: wear })
   }
 
-  var game = game_with(hung, floor: donors, frame: :rack, night: 5, bookings: [booked])
-  for set in game.floor() { game.work(:strip(set)) }
-  game.set_mends_each_morning(is_ticked)
+  var game = game_with(
+    hung,
+    spares: donors,
+    frame: :rack,
+    night: 5,
+    bookings: [booked],
+    mends_each_morning: is_ticked,
+  )
   for set in 0..hung.size { game.work(:splice(set, rng.below(hung.size))) }
   game.work(:put_away(rng.below(4 * hung.size)))
   game

@@ -2,9 +2,7 @@ import ./fixtures { game_with, tv }
 import ./parts { Junk }
 
 test "mending fits the least worn spare, and leaves good parts alone" {
-  var game = game_with([tv(power: 70, tube: 50)], floor: [tv(power: 30), tv(power: 10)])
-  game.work(:strip(1))
-  game.work(:strip(2))
+  var game = game_with([tv(power: 70, tube: 50)], spares: [tv(power: 30), tv(power: 10)])
   expect can_mend(game.stock, 0)
   game.mend([0])
   expect game.stock.ids_in(:in_set(0)) == [1, 2, 3, 8]
@@ -12,8 +10,7 @@ test "mending fits the least worn spare, and leaves good parts alone" {
 }
 
 test "the only spare goes to a dead socket before a tired one" {
-  var game = game_with([tv(tube: 70), tv(tube: 100)], floor: [tv()])
-  game.work(:strip(2))
+  var game = game_with([tv(tube: 70), tv(tube: 100)], spares: [tv()])
   game.mend([0, 1])
   expect game.screens().map(screen => screen.grades.tube) == [:tired, :good]
 }
@@ -22,8 +19,7 @@ test "mending the wall leaves no spare that would help, and never lowers the tak
   hung: List<Junk>,
   donors: List<Junk>,
 ) {
-  var game = game_with(hung[..min(hung.size, 35)], floor: donors, frame: :tower)
-  for set in game.floor() { game.work(:strip(set)) }
+  var game = game_with(hung[..min(hung.size, 35)], spares: donors, frame: :tower)
   before = game.takings().total()
   game.mend(game.wall.sets())
   expect game.takings().total() >= before
