@@ -1,8 +1,8 @@
 import json
 import test_tabs { css, open_blank_tab, open_tab, wait }
+import ./page_helpers { cash, cell, open_game, pass_the_night, saved_game }
 import ./rules/fixtures { booking, game_with, tv }
 import ./rules/game { Game }
-import ./visits { cash, cell, open_game, pass_the_night, saved_game }
 
 with test_tabs
 
@@ -39,15 +39,13 @@ test "the finale comes once, after the first show with all 35 screens" {
   var game = game_with([tv(); 35], floor: [tv(), tv()], frame: :tower)
   game.work(:strip(36))
   tab = open_game(game)
-  tab.click("Open for the night")
-  tab.click("Skip to morning")
+  pass_the_night(tab)
   expect tab.has_text(
     css("dialog"),
     "On night 1, all 35 screens showed one picture. You salvaged 37 sets to do it, and stripped 1 of",
   )
   tab.click("Keep it running")
-  tab.click("Open for the night")
-  tab.click("Skip to morning")
+  pass_the_night(tab)
   expect not tab.is_visible("Keep it running") and cash(tab) == "$636"
 }
 

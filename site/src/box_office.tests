@@ -1,7 +1,9 @@
 import test_tabs { BrowserTab, css, wait }
+import ./page_helpers {
+  cash, cell, color_under, open_bookings, open_game, pass_the_night, saved_game, warning,
+}
 import ./rules/fixtures { booking, game_with, offered, tv }
 import ./rules/game { Game }
-import ./visits { cash, cell, color_under, open_bookings, open_game, pass_the_night, saved_game }
 
 with test_tabs
 
@@ -84,7 +86,6 @@ test "a double click builds one frame" {
 }
 
 fn figures(tab: BrowserTab) -> List<Text> { tab.texts(css(".box-office dd")) }
-fn warning(tab: BrowserTab) -> Text { tab.texts(css("#warning")).join("") }
 
 // Accepts the one offer on night 5, and plays on to the morning of night 7.
 fn book_night_7(game: Game) -> BrowserTab {

@@ -1,7 +1,7 @@
 import test_tabs { BrowserTab, css, wait }
+import ./page_helpers { cell, open_game, saved_game }
 import ./rules/fixtures { game_with, tv }
 import ./rules/moves
-import ./visits { cell, open_game, saved_game }
 
 with test_tabs
 

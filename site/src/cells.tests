@@ -1,8 +1,8 @@
 // The outline of a chosen booking, its marks, and the list of causes.
 import test_tabs { BrowserTab, css }
+import ./page_helpers { cell, open_bookings, pass_the_night, saved_game }
 import ./rules/fixtures { booking, game_with, offered, self_mending, split_rack, tv }
 import ./rules/game { Game }
-import ./visits { cell, open_bookings, pass_the_night, saved_game }
 
 with test_tabs
 

@@ -1,7 +1,7 @@
 import test_tabs { BrowserTab, css }
+import ./page_helpers { cell, open_bookings, pass_the_night }
 import ./rules/fixtures { booking, game_with, spare, tv, with_one_supply }
 import ./rules/wall { Frame }
-import ./visits { cell, open_bookings, pass_the_night }
 
 with test_tabs
 

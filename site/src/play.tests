@@ -1,9 +1,9 @@
 import json
 import test_tabs { BrowserTab, css, open_tab, wait }
+import ./page_helpers { cash, cell, morning_report, open_game, saved_game }
 import ./rules/auction { Lot }
 import ./rules/fixtures { game_with, tv }
 import ./rules/wall { Cell }
-import ./visits { cash, cell, open_game, saved_game }
 
 with test_tabs
 
@@ -124,7 +124,7 @@ test "a show that another tab has just held isn't held or reported again" {
   tab.store(:local, "tower", json.encode(held), is_heard: false)
   tab.click("Open for the night")
   expect saved_game(tab) == held and cash(tab) == "$8"
-  expect not tab.is_visible("Skip to morning") and tab.texts(css("#report")).join("") == ""
+  expect not tab.is_visible("Skip to morning") and morning_report(tab) == ""
 }
 
 test "with storage full, play goes on, and all of it is saved once there's room" {

@@ -1,7 +1,7 @@
 import test_tabs { BrowserTab, css, open_tab }
+import ./page_helpers { cell, open_bookings, open_game, saved_game }
 import ./rules/auction { Lot }
 import ./rules/fixtures { booking, game_with, offered, tv }
-import ./visits { cell, open_bookings, open_game, saved_game }
 
 shared type FakeSpeaker { heard: List<Cue> = [], is_playing: Bool = false }
 

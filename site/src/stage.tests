@@ -1,12 +1,12 @@
 import test_tabs { BrowserTab, TestColor, wait }
+import ./page_helpers { brightness, cell, color_under, colors_under, open_game, vividness }
 import ./rules/fixtures { game_with, tv }
-import ./visits { brightness, cell, color_under, open_game, vividness }
 
 with test_tabs
 
 // Five points down a screen, clear of its middle.
 fn samples(tab: BrowserTab, target: Str) -> List<TestColor> {
-  [0.2, 0.3, 0.6, 0.66, 0.72].map(down => color_under(tab, target, 0.3, down))
+  colors_under(tab, target, 0.3, [0.2, 0.3, 0.6, 0.66, 0.72])
 }
 
 fn most_vivid(tab: BrowserTab, target: Str) -> Int {

@@ -1,24 +1,16 @@
 // Each fault is compared with the same screen when it's healthy, so that no tape can hide it.
 import json
-import test_tabs { BrowserTab, TestColor, css, wait }
+import test_tabs { BrowserTab, TestColor, wait }
+import ../page_helpers { brightness, cell, colors_under, open_game, vividness }
 import ../rules/fixtures { game_with, tv }
 import ../rules/parts { Junk }
-import ../visits { brightness, cell, open_game, vividness }
 import ./tapes/tapes { Tape }
 
 with test_tabs
 
 // Eleven points down the middle of a screen on the tower, so close that no roll bar fits between.
 fn strip_of(tab: BrowserTab, set: Int) -> List<TestColor> {
-  (canvas, box) = (tab.bounding_box(css("#roadside")), tab.bounding_box(cell(set % 5, set / 5)))
-  List.filled_by(11, i => {
-    down = 0.17 + 0.06 * F64(i)
-    tab.color_at(
-      css("#roadside"),
-      box.x - canvas.x + 0.45 * box.width,
-      box.y - canvas.y + down * box.height,
-    )
-  })
+  colors_under(tab, cell(set % 5, set / 5), 0.45, List.filled_by(11, i => 0.17 + 0.06 * F64(i)))
 }
 
 fn is_black(color: TestColor) -> Bool { brightness(color) < 25 }

@@ -1,10 +1,10 @@
 // What a show looks like, read back from the canvas's pixels.
 import test_tabs { BrowserTab, TestColor, css, wait }
+import ../page_helpers { brightness, cash, open_game, saved_game, vividness }
 import ../rules/bookings { Booking }
 import ../rules/fixtures { booking, game_with, tv }
 import ../rules/moves
 import ../rules/wall { Frame }
-import ../visits { brightness, cash, open_game, saved_game, vividness }
 
 with test_tabs
 
@@ -14,22 +14,22 @@ const coach_paint = TestColor { r: 232, g: 160, b: 44, a: 255 }
 const coin = TestColor { r: 255, g: 207, b: 77, a: 255 }
 
 // A tab, and the frame that sets the scale of its scene.
-data Visit { tab: BrowserTab, built: Frame }
+data Roadside { tab: BrowserTab, built: Frame }
 
-fn visit(game: Game, is_still: Bool) -> Visit {
+fn open_roadside(game: Game, is_still: Bool) -> Roadside {
   tab = open_game(game)
   tab.set_reduced_motion(is_still)
-  Visit { tab, built: game.wall.frame }
+  Roadside { tab, built: game.wall.frame }
 }
 
-fn open_show(game: Game, is_still: Bool) -> Visit {
-  show = visit(game, is_still)
+fn open_show(game: Game, is_still: Bool) -> Roadside {
+  show = open_roadside(game, is_still)
   show.tab.click("Open for the night")
   show
 }
 
 // The colors at every `step` across an area of the scene, row by row.
-fn Visit.colors(self, area: Area, step: F64) -> List<TestColor> {
+fn Roadside.colors(self, area: Area, step: F64) -> List<TestColor> {
   (canvas, shot) = (@tab.bounding_box(css("#roadside")), layout.shot(@built))
   scale = min(canvas.width / shot.width, canvas.height / shot.height)
   columns = (area.width / step).ceil().to_int_clamped()
@@ -44,30 +44,30 @@ fn Visit.colors(self, area: Area, step: F64) -> List<TestColor> {
   })
 }
 
-fn Visit.whole_scene(self) -> List<TestColor> {
+fn Roadside.whole_scene(self) -> List<TestColor> {
   shot = layout.shot(@built)
   @colors(shot.grown(-2), shot.width / 45)
 }
 
-fn Visit.is_dark(self) -> Bool {
+fn Roadside.is_dark(self) -> Bool {
   @colors(Area(layout.wall_area(@built).x - 110, -80, 1, 1), 1).all(sky => brightness(sky) < 70)
 }
 
 // The sign's neon is on the right, so this looks in the sky on the left.
-fn Visit.has_fireworks(self) -> Bool {
+fn Roadside.has_fireworks(self) -> Bool {
   area = layout.wall_area(@built)
   sky = @colors(Area(area.x - 120, area.y - 50, 105, area.height * 0.55), 5)
   sky.any(color => brightness(color) > 200 and vividness(color) > 90)
 }
 
 // Coins rise from among the cars, and a coin is wider than these steps.
-fn Visit.has_flying_coins(self) -> Bool {
+fn Roadside.has_flying_coins(self) -> Bool {
   area = layout.wall_area(@built)
   @colors(Area(area.x, 10, area.width, 65), 5).has(coin)
 }
 
 // Where each parked car's left tail light begins. The cars park in two rows.
-fn Visit.parked_cars(self) -> List<(F64, F64)> {
+fn Roadside.parked_cars(self) -> List<(F64, F64)> {
   area = layout.wall_area(@built).grown(40)
   var cars = List<(F64, F64)>()
   for y in [94.0, 84] {
@@ -84,7 +84,7 @@ fn Visit.parked_cars(self) -> List<(F64, F64)> {
 }
 
 // The shape of the writing over each parked car.
-fn Visit.fares(self) -> List<List<Bool>> {
+fn Roadside.fares(self) -> List<List<Bool>> {
   @parked_cars().map(((x, y)) => @colors(Area(x, y - 70, 60, 36), 2).map(ink => ink == fare_ink))
 }
 
@@ -178,7 +178,7 @@ test "the motion setting doesn't change what a show earns or wears" {
 test "with less motion, no tape, fault or cable moves, by day or during a show" {
   set_time_limit(240s)
   faulty = [tv(power: 70), tv(sweep: 70), tv(signal: 70), tv(signal: 100)]
-  roadside = visit(game_with(List.filled(16, tv()) + faulty, frame: :tower), true)
+  roadside = open_roadside(game_with(List.filled(16, tv()) + faulty, frame: :tower), true)
   roadside.tab.type("Tape", each(Tape.all).title)
   for control in [css("#tab-cable"), "Open for the night"] {
     roadside.tab.click(control)
@@ -224,7 +224,7 @@ fn booked(built: Frame, tonight: Booking, stars: Int = 0) -> Game {
 }
 
 // The shape of the writing over a place in a crowd.
-fn Visit.tag_over(self, spot: (F64, F64)) -> List<Bool> {
+fn Roadside.tag_over(self, spot: (F64, F64)) -> List<Bool> {
   @colors(Area(spot.0 - 36, spot.1 - 74, 72, 24), 2).map(ink => ink == fare_ink)
 }
 
@@ -247,7 +247,7 @@ test "a still show has thirteen cars and a bus, each under a fare that nothing c
 // What's over the bus, and over each of the four cars. In a narrow window, the canvas is the same
 // size however long the box office's warning is.
 fn tags_for(tonight: Booking, is_still: Bool) -> (List<Bool>, List<List<Bool>>) {
-  show = visit(booked(:crates, tonight), is_still)
+  show = open_roadside(booked(:crates, tonight), is_still)
   show.tab.resize(850, 900)
   show.tab.click("Open for the night")
   wait(2.5s)
@@ -286,7 +286,7 @@ test "a star brings one more car to the show" {
 test "the sign lights one star for each that's held" {
   set_time_limit(120s)
   stars = each(0, 2, 5)
-  roadside = visit(game_with([tv()], stars: stars), false)
+  roadside = open_roadside(game_with([tv()], stars: stars), false)
   row = Area(layout.wall_area(:crates).right() + 24, -179, 100, 1)
   expect roadside.colors(row, 20).map(color => brightness(color) == 255)
     == List.filled_by(5, i => i < stars)

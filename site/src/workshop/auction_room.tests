@@ -1,7 +1,7 @@
 import test_tabs { BrowserTab, css }
+import ../page_helpers { cash, cell, open_game }
 import ../rules/auction { Lot }
 import ../rules/fixtures { game_with, tv }
-import ../visits { cash, cell, open_game }
 
 with test_tabs
 

@@ -1,7 +1,7 @@
 import json
 import test_tabs { css, open_tab }
+import ../page_helpers { cash, cell, open_game, pass_the_night }
 import ../rules/fixtures { game_with, tv }
-import ../visits { cash, cell, open_game }
 
 with test_tabs
 
@@ -59,8 +59,7 @@ test "Undo can't take back a show, in this tab or another" {
   tab = open_game(game_with([tv()], floor: [tv(), tv()]))
   tab.click(css("#tab-bench"))
   tab.click(css("#floor-1 .strip"))
-  tab.click("Open for the night")
-  tab.click("Skip to morning")
+  pass_the_night(tab)
   expect tab.is_disabled("Undo")
   tab.click(css("#floor-2 .strip"))
   expect not tab.is_disabled("Undo")

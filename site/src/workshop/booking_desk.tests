@@ -1,9 +1,9 @@
 import json
 import test_tabs { css, open_blank_tab }
+import ../page_helpers { cash, cell, open_bookings, pass_the_night, saved_game }
 import ../rules/fixtures { booking, game_with, offered, self_mending, spare, tv }
 import ../rules/game { Game }
 import ../rules/moves
-import ../visits { cash, cell, open_bookings, pass_the_night, saved_game }
 
 with test_tabs
 

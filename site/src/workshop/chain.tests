@@ -1,6 +1,6 @@
 import test_tabs { BrowserTab, css, wait }
+import ../page_helpers { cell, color_under, open_game }
 import ../rules/fixtures { game_with, tv }
-import ../visits { cell, color_under, open_game }
 
 with test_tabs
 

@@ -1,6 +1,6 @@
 import test_tabs { css }
+import ../page_helpers { open_game }
 import ../rules/fixtures { game_with, tv }
-import ../visits { open_game }
 
 with test_tabs
 

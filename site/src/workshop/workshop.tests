@@ -1,16 +1,17 @@
 // The checkbox under the panes.
 import json
 import test_tabs { BrowserTab, css, open_tab, wait }
+import ../page_helpers {
+  cash, cell, color_under, morning_report, open_game, pass_the_night, saved_game, tonight,
+  vividness,
+}
 import ../rules/fixtures { game_with, self_mending, spare, tv }
 import ../rules/game { Game }
 import ../rules/moves
-import ../visits { cash, cell, color_under, open_game, pass_the_night, saved_game, vividness }
 
 with test_tabs
 
 const box = "Mend each morning"
-
-fn tonight(tab: BrowserTab) -> Text { tab.texts(css(".total dd")).join("") }
 
 fn tiring_supply() -> Game {
   self_mending(tv(power: 58), [spare(:power, 30), spare(:power, 10)])
@@ -40,11 +41,6 @@ test "with the box cleared, the morning moves no part, and the button still mend
   expect tonight(tab) == "$33" and not tab.is_checked(box)
 }
 
-fn report_after(tab: BrowserTab) -> Text {
-  pass_the_night(tab)
-  tab.texts(css("#report")).join("")
-}
-
 test "the report counts what wore out, even if it was replaced, and then any spares fitted" {
   set_time_limit(120s)
   (game, news) = each(
@@ -64,13 +60,17 @@ test "the report counts what wore out, even if it was replaced, and then any spa
     ),
   )
 
-  expect report_after(open_game(game)) == "Night 5 took {news}"
+  tab = open_game(game)
+  pass_the_night(tab)
+  expect morning_report(tab) == "Night 5 took {news}"
 }
 
 test "the report counts only its own morning's spares" {
   tab = open_game(self_mending(tv(signal: 58), [spare(:signal, 57)]))
-  expect report_after(tab) == "Night 5 took $33. 1 part grew tired. 1 spare was fitted."
-  expect report_after(tab) == "Night 6 took $33. 1 part grew tired." and tonight(tab) == "$27"
+  pass_the_night(tab)
+  expect morning_report(tab) == "Night 5 took $33. 1 part grew tired. 1 spare was fitted."
+  pass_the_night(tab)
+  expect morning_report(tab) == "Night 6 took $33. 1 part grew tired." and tonight(tab) == "$27"
 }
 
 fn shows_static(tab: BrowserTab) -> Bool {
