@@ -1,6 +1,7 @@
 import random
+import ./rules/auction { Lot }
 import ./rules/bookings { Booking, Party, Visit }
-import ./rules/fixtures { booking, game_with, tv, with_one_supply }
+import ./rules/fixtures { booking, game_with, one_green_of_six, tv, with_one_supply }
 import ./rules/forecast { Outlook }
 import ./rules/game { Job }
 import ./rules/parts { Grade, Junk, Model, Wear }
@@ -202,12 +203,27 @@ test "a player who does as the advice says loses no booking by it, and is warned
 
 test "with a full frame, the floor is mentioned only for a part that the wall needs" {
   expect next_step(game_with([tv(); 6], floor: [tv()], night: 5)) == ready
-  green = [tv(tube: 70)] + List.filled(5, tv())
+  green = one_green_of_six()
   expect next_step(game_with(green, floor: [tv()], night: 5))
     == "Orbit Pop #7, on the floor, has a part that your wall needs. Strip it for spares."
   expect next_step(game_with(green, floor: [tv(model: :comet), tv(tube: 60)], night: 5)) == ready
   expect next_step(game_with([tv(); 5], floor: [tv()], night: 5))
     == "Sets are waiting at the bench. Strip the worst for parts, then mend and hang the rest."
+}
+
+test "building comes before stripping a set, if it can be paid for" {
+  expect next_step(game_with(one_green_of_six(), floor: [tv()], cash: 50, night: 5))
+    == "The frame is full, and you can afford a bigger one."
+  expect next_step(game_with(one_green_of_six(), floor: [tv()], cash: 49, night: 5))
+    == "Orbit Pop #7, on the floor, has a part that your wall needs. Strip it for spares."
+}
+
+test "a bid is advised only if a low one can be paid for" {
+  motel = Lot { seller: :motel, sets: [tv(), tv()], rival_percent: 90 }
+  expect motel.price(:low) == 17
+  expect next_step(game_with([tv(); 6], cash: 17, lots: [motel], night: 5))
+    == "Bid on a lot at the auction, for more sets and their parts."
+  expect next_step(game_with([tv(); 6], cash: 16, lots: [motel], night: 5)) == ready
 }
 
 test "with no working screen, the advice offers the tips, unless a booking would be missed" {

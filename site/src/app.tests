@@ -1,7 +1,7 @@
 import json
-import test_tabs { css, open_blank_tab, open_tab, wait }
-import ./page_helpers { cash, cell, open_game, pass_the_night, saved_game }
-import ./rules/fixtures { booking, game_with, tv }
+import test_tabs { BrowserTab, css, open_blank_tab, open_tab, wait }
+import ./page_helpers { cash, cell, morning_report, open_game, pass_the_night, saved_game, warning }
+import ./rules/fixtures { about_to_miss, booking, game_with, tv }
 import ./rules/game { Game }
 
 with test_tabs
@@ -32,6 +32,25 @@ test "starting over asks first, and then clears the game and its Undo" {
   tab.click("Start over")
   expect cash(tab) == "$40" and tab.count(css(".cell")) == 6 and tab.is_disabled("Undo")
   expect tab.count(css(".cell.chosen")) == 0
+}
+
+fn expect_a_first_morning(tab: BrowserTab) {
+  expect tab.is_visible("Night 1") and cash(tab) == "$40" and not tab.is_visible("Skip to morning")
+  expect morning_report(tab) == "" and warning(tab) == ""
+}
+
+test "starting over during a show ends it at once, and leaves nothing of it" {
+  set_time_limit(120s)
+  tab = open_game(about_to_miss())
+  tab.click("Open for the night")
+  expect tab.is_visible("Skip to morning") and warning(tab) != ""
+  tab.click("New game")
+  tab.click("Start over")
+  expect_a_first_morning(tab)
+  wait(7s)
+  expect_a_first_morning(tab)
+  tab.reload()
+  expect_a_first_morning(tab)
 }
 
 test "the finale comes once, after the first show with all 35 screens" {

@@ -1,8 +1,9 @@
 import test_tabs { BrowserTab, css, wait }
 import ./page_helpers {
-  cash, cell, color_under, open_bookings, open_game, pass_the_night, saved_game, warning,
+  cash, cell, color_under, morning_report, open_bookings, open_game, pass_the_night, saved_game,
+  tonight, warning,
 }
-import ./rules/fixtures { booking, game_with, offered, tv }
+import ./rules/fixtures { about_to_miss, booking, game_with, offered, tv }
 import ./rules/game { Game }
 
 with test_tabs
@@ -136,6 +137,15 @@ test "the box office warns of a miss, and the morning says what it cost" {
     "Night 7 took {total}. The film crew booed, and you lost {loss}. Nothing wore out."
   )
   expect cash(tab) == morning and figures(tab)[1] == fares and warning(tab) == ""
+}
+
+test "a miss with one star held costs just that star" {
+  tab = open_game(about_to_miss())
+  expect warning(tab).ends_with("lose your $18 deposit and 1 star.") and tonight(tab) == "$38"
+  pass_the_night(tab)
+  expect morning_report(tab)
+    == "Night 5 took $38. The film crew booed, and you lost your $18 deposit and 1 star. Nothing wore out."
+  expect tonight(tab) == "$32"
 }
 
 test "the warning goes as soon as a job would keep the booking, and fits a phone" {

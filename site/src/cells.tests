@@ -1,10 +1,19 @@
-// The outline of a chosen booking, its marks, and the list of causes.
+// Pressing a cell, and the outline of a chosen booking, with its marks and its list of causes.
 import test_tabs { BrowserTab, css }
-import ./page_helpers { cell, open_bookings, pass_the_night, saved_game }
+import ./page_helpers { cell, open_bookings, open_game, pass_the_night, saved_game }
 import ./rules/fixtures { booking, game_with, offered, self_mending, split_rack, tv }
 import ./rules/game { Game }
+import ./rules/parts { Junk }
 
 with test_tabs
+
+test "an empty cell leads to the auction, or to the bench if a set is waiting there" {
+  (floor, pane) = each((List<Junk>(), "auction"), (List.filled(1, tv()), "bench"))
+  tab = open_game(game_with([tv(); 2], floor: floor, night: 5))
+  tab.click(css("#tab-cable"))
+  tab.click(cell(2, 0))
+  expect tab.count(css("[role=tab][aria-selected=true] #tab-{pane}")) == 1
+}
 
 // The cells as rows from the top, with "x" for a marked one, "o" for any other in the outline, and
 // "." for the rest.

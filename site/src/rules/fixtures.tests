@@ -74,6 +74,14 @@ pub fn offered(offer: Booking, signal: Wear = 0, stars: Stars = 0) -> Game {
   game_with(hung, cash: 20, night: 5, offers: [offer], stars: stars)
 }
 
+// Six sets, of which the first has a tired tube.
+pub fn one_green_of_six() -> List<Junk> { [tv(tube: 70)] + List.filled(5, tv()) }
+
+// The morning of night 5, with one star, and a film crew's booking for tonight that will be missed.
+pub fn about_to_miss() -> Game {
+  game_with(one_green_of_six(), night: 5, bookings: [booking(:film_crew, 3, 2, night: 5)], stars: 1)
+}
+
 // A Pop that leaves just this one spare when it's stripped.
 pub fn spare(kind: Kind, wear: Wear) -> Junk {
   worn = Kind.all.map(other => if other == kind { wear } else { Wear(100) })

@@ -32,6 +32,21 @@ test "pulling a signal stage spoils the next set, which names the culprit" {
   expect tab.texts(css("#diagnosis")) == ["Flawless."] and tab.is_disabled("Mend the wall")
 }
 
+test "a set with several faults and several culprits names the first, and counts the rest" {
+  tab = open_game(game_with([tv(signal: 70), tv(signal: 70), tv(power: 70, sweep: 70)], night: 5))
+  tab.click(cell(2, 0))
+  expect tab.texts(css("#diagnosis")) == [
+    "Out: flickers, rolls and is all static. The signal is spoiled upstream, by Orbit Pop #1 and 1 more.",
+  ]
+}
+
+test "a set on the floor says how to hang it" {
+  tab = open_game(game_with([tv(); 2], floor: [tv()], night: 5))
+  tab.click(cell(2, 0))
+  tab.click(css("#floor-2 .set-row"))
+  expect tab.texts(css("#diagnosis")) == ["On the floor. Pick an empty cell to hang it there."]
+}
+
 test "a set can be hung, moved to an empty cell and taken down" {
   tab = open_game(game_with([tv()], floor: [tv()]))
   tab.click(css("#tab-bench"))

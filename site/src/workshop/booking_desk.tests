@@ -85,6 +85,27 @@ test "a second offer for a booked night is refused, and one for another night is
   expect cash(tab) == "$97" and saved_game(tab).bookings.map(one => one.night) == [7, 8]
 }
 
+// Six sets and $2, with night 7 booked.
+fn nearly_broke(offer: Booking) -> Game {
+  game_with([tv(); 6], cash: 2, night: 5, offers: [offer], bookings: [booking(:coach, 1, 1)])
+}
+
+test "if the night is booked and cash is short too, the reason given is the night" {
+  tab = open_bookings(nearly_broke(booking(:coach, 3, 2)))
+  expect tab.texts(css(".terms small")) == ["Night 7 is already booked."]
+}
+
+test "the last offer can be accepted with the last dollar, and more are promised" {
+  tab = open_bookings(nearly_broke(booking(:coach, 1, 1, night: 8)))
+  tab.click(css("#accept-0"))
+  expect cash(tab) == "$0"
+    and tab.texts(css("#offers .note")) == ["There will be two more tomorrow."]
+}
+
+test "the desk says what a miss costs" {
+  expect open_bookings(Game(1)).has_text(css(".pane"), "you lose the deposit and two stars.")
+}
+
 test "a double click accepts one offer" {
   offers = [booking(:coach, 1, 1), booking(:film_crew, 1, 1, night: 8)]
   tab = open_bookings(game_with([tv()], cash: 100, night: 5, offers: offers))
