@@ -13,6 +13,7 @@ import ./paint/tapes/tapes
 import ./play
 import ./rules/game { Game }
 import ./rules/moves
+import ./save
 import ./sound { BrowserSpeaker, MuteButton, Speaker }
 import ./stage { Stage }
 import ./words
@@ -20,37 +21,39 @@ import ./workshop/workshop { Workshop }
 
 with Speaker = BrowserSpeaker {}
 
-// These cover every handler, including any that's added later. Three small functions in play.stet
-// write the saved game. One is given only the outcome of a move, one only a new game, and the third
-// only the game that a kill had lost.
+// These cover every handler, including any that's added later. Just two small functions write the
+// saved game.
 claim never uses Storage.set except [
-  play.save_over,
-  play.save_afresh,
-  play.save_restored,
+  save.write_move,
+  save.overwrite,
   backup.keep,
   sound.toggle_mute,
 ]
 
-claim before play.save_over(seen, next) {
+// One is given only the outcome of a move.
+claim before save.write_move(seen, next) {
   any moves.after(game, _) returned moved { game == seen and moved == next }
 }
 
-claim before play.save_afresh(game) { Game.new returned game }
-
-claim before play.save_restored(game) {
-  any backup.lost_game() returned lost { lost == game }
+// The other is given only the game that a kill had lost, or a new game. And a new one is begun only
+// if nothing is saved, or the player has agreed to lose what is.
+claim before save.overwrite(game) {
+  (any backup.lost_game() returned lost { lost == game })
+    or (Game.new returned game and (save.is_unsaved returned true or dialog.confirm returned true))
 }
+
+claim never uses save.overwrite except [
+  save.begin_if_unsaved,
+  save.restore_any_lost_game,
+  save.start_over,
+]
+
+claim before save.start_over() { dialog.confirm returned true }
 
 // Only a game that's been saved is backed up.
 claim before backup.keep(game) {
-  play.save_over(next: game) returned true
-    or play.save_afresh(fresh: game) called
-    or play.save_restored(lost: game) called
+  save.write_move(next: game) returned true or save.overwrite(game) called
 }
-
-// Apart from the first, a new game is begun only once the player has agreed to lose the old one.
-claim never uses play.save_afresh except [play.start_over, play.begin_if_unsaved]
-claim before play.start_over() { dialog.confirm returned true }
 
 // Only `sound.play`, which heeds Mute, starts the speaker.
 claim never uses Speaker.start except [sound.play]
@@ -87,7 +90,7 @@ fn offer_to_start_over() {
     accept: "Start over",
     is_destructive: true,
   ) {
-    play.start_over()
+    save.start_over()
     attention.open(:auction)
   }
 }

@@ -16,17 +16,20 @@ Backup is Json { is_saved = true }
 // it.
 live last_stamp = storage.slot("tower.stamp", 0)
 
-var is_read = false
+var may_write = false
 pub var has_failed = false
 
-// Call this just after the game has been saved.
+// Call this just after the game has been saved. The copy isn't written until `allow_writes`.
 pub fn keep(game: Game) { write(game) }
+
+// A move in the page's first moments may be made on an old game, and mustn't replace a newer one in
+// the backup. So call this only once any lost game has been brought back.
+pub fn allow_writes() { @may_write = true }
 
 action write(game: Game) {
   restart if running
 
-  // A move in the page's first moments may be made on an old game, and mustn't replace a newer one.
-  await until @is_read
+  await until @may_write
 
   // The stamps go by the clock, so that they still rise when a kill has taken the last one back.
   now = Clock.now().ms()
@@ -38,7 +41,6 @@ action write(game: Game) {
 // The game that was last kept, if the save has since gone back to an earlier one.
 pub fn lost_game() -> Game? {
   found = await read_backup()
-  @is_read = true
   @last_stamp.read_again()
   backup = try found
   if backup.stamp > @last_stamp.value { backup.game } else { none }

@@ -1,6 +1,7 @@
 // The bar under the wall, which says what tonight will earn, and starts the show.
 import ./play
 import ./rules/wall { Frame, next_frame }
+import ./show
 import ./words { dollars }
 
 pub view BoxOffice() {
@@ -25,7 +26,7 @@ pub view BoxOffice() {
       <div class="total"><dt>"Tonight"</dt><dd>{dollars(play.tonight.total())}</dd></div>
     </dl>
     if next_frame(play.game.wall.frame) is some(next) { <BuildButton frame={next} key={next}/> }
-    <button class="primary" disabled={play.is_showing} on.click={play.open_for_the_night()}>
+    <button class="primary" disabled={show.is_on} on.click={play.make(:show)}>
       "Open for the night"
     </button>
   </section>
@@ -34,9 +35,9 @@ pub view BoxOffice() {
 // `disabled` would hide the tooltip from the keyboard. A move that can't be made changes nothing.
 view BuildButton(frame: Frame) {
   <button
-    aria-disabled={play.is_showing or not play.game.can_build()}
+    aria-disabled={show.is_on or not play.game.can_build()}
     data-tip="{frame.title}: draws {frame.cars + play.game.stars} cars a night, and comes with a new tape"
-    on.click={play.build()}
+    on.click={play.make(:build)}
   >
     "Build {frame.columns} × {frame.rows} for {dollars(frame.price)}"
   </button>

@@ -27,7 +27,7 @@ fn aim() {
 
 fn put_down() {
   aim()
-  if @carried is some(set) and @target is some(cell) { play.work(:hang(set, cell)) }
+  if @carried is some(set) and @target is some(cell) { play.make(:work(:hang(set, cell))) }
   let_go()
 }
 

@@ -7,12 +7,13 @@ import ./rules/bookings { Booking }
 import ./rules/forecast
 import ./rules/stretch { Stretch }
 import ./rules/wall { Cell }
+import ./show
 import ./words
 
 fn press(cell: Cell) {
   match (play.game.wall.set_at(cell), attention.chosen) {
     (some(set), _) => attention.choose(set)
-    (none, some(set)) => play.work(:hang(set, cell))
+    (none, some(set)) => play.make(:work(:hang(set, cell)))
     (none, none) => attention.open(if play.game.floor().is_empty() { :auction } else { :bench })
   }
 }
@@ -24,7 +25,7 @@ pub view Cells() {
   // This fits the shot to the stage in the same way that the canvas does.
   <div
     class="shot"
-    inert={play.is_showing}
+    inert={show.is_on}
     role="group"
     aria-label="The wall"
     style.--ratio="{@shot.width / @shot.height}"

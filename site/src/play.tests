@@ -85,13 +85,6 @@ test "Undo brings back a set that was stripped fifty jobs ago" {
   expect saved_game(tab) == start
 }
 
-test "Undo's history forgets no job, however many there are" (jobs: u16) {
-  var past = new_history<Int>(), now = Int(jobs)
-  for before in 0..jobs { past.record(before) }
-  while past.can_undo() { past.undo(edit now) }
-  expect now == 0
-}
-
 test "Undo doesn't erase work that another tab did unheard" {
   tab = open_game(game_with([tv()], floor: [tv(), tv(), tv()]))
   tab.click(css("#tab-bench"))

@@ -2,6 +2,8 @@
 import browser
 import icons { Icon }
 import storage
+import ./rules/game { Game }
+import ./rules/moves { Move }
 
 pub type Cue = clunk | won | lost | show
 
@@ -15,6 +17,17 @@ live muted = storage.slot("muted", false)
 
 // A browser allows sound only after a click or a key press, so this is made for the first cue.
 var audio: AudioContext? = none
+
+// What a move sounds like, given the game that it led to.
+pub fn cue_for(move: Move, after: Game) -> Cue? {
+  match move {
+    :work(_) | :mend(_) | :mend_each_morning(_) => :clunk
+    :bid(index, _) => if after.lots[index].outcome == :won { :won } else { :lost }
+    :accept(_) | :build => :won
+    :show => :show
+    :undo(_) => none
+  }
+}
 
 // Each note is in semitones above middle C.
 fn tune(cue: Cue) -> List<F64> {

@@ -54,6 +54,12 @@ test "a booking sounds like a won bid" {
   expect Speaker.heard == [:won]
 }
 
+test "Mend and the box sound like a job, and Undo is silent" {
+  tab = open_game(game_with([tv(tube: 70)], spares: [tv()]))
+  for control in ["Mend the wall", "Mend each morning", "Undo"] { tab.click(control) }
+  expect Speaker.heard == [:clunk, :clunk] and not saved_game(tab).mends_each_morning
+}
+
 test "nothing sounds while Mute is on, even after a reload" {
   set_time_limit(120s)
   tab = open_yard()

@@ -6,13 +6,14 @@ import ./paint/picture { Picture }
 import ./paint/scene { Scene }
 import ./paint/shapes
 import ./play
+import ./show
 
 live shown = Scene {
   game: play.game,
   screens: play.screens,
   takings: play.tonight,
   tape: attention.tape,
-  shows_cable: attention.pane == :cable and not play.is_showing,
+  shows_cable: attention.pane == :cable and not show.is_on,
 }
 
 fn animate(canvas: HTMLCanvasElement) {
@@ -24,7 +25,7 @@ fn animate(canvas: HTMLCanvasElement) {
     density = min(window.device_pixel_ratio, 2.0)
     shapes.resize(canvas, F64(canvas.client_width) * density, F64(canvas.client_height) * density)
     seconds = if picture.is_still { 1.0 } else { now / 1000.0 }
-    scene.paint(pen, edit picture, @shown, seconds, play.show_progress())
+    scene.paint(pen, edit picture, @shown, seconds, show.progress())
   }
 }
 

@@ -48,7 +48,7 @@ view BidButton(index: Int, lot: Lot, bid: Bid) {
   <button
     class="bid-{bid.name}"
     disabled={not play.game.can_bid(index, bid)}
-    on.click={play.place_bid(index, bid)}
+    on.click={play.make(:bid(index, bid))}
   >
     <b>"{bid.title} {dollars(lot.price(bid))}"</b>
     <small>{bid.odds}</small>

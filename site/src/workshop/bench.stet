@@ -78,21 +78,21 @@ view SetActions(set: Int) {
     <button
       class="small mend"
       disabled={not mending.can_mend(play.game.stock, set)}
-      on.click={play.mend([set])}
+      on.click={play.make(:mend([set]))}
     >
       "Mend"
     </button>
     if play.game.wall.has(set) {
-      <button class="small" on.click={play.work(:take_down(set))}>"Take down"</button>
+      <button class="small" on.click={play.make(:work(:take_down(set)))}>"Take down"</button>
     } else {
       <button
         class="small hang"
         disabled={@free_cell is none}
-        on.click={play.work(:hang(set, @free_cell else return))}
+        on.click={play.make(:work(:hang(set, @free_cell else return)))}
       >
         if @free_cell is none { "Wall is full" } else { "Hang" }
       </button>
     }
-    <button class="small strip" on.click={play.work(:strip(set))}>"Strip for parts"</button>
+    <button class="small strip" on.click={play.make(:work(:strip(set)))}>"Strip for parts"</button>
   </div>
 }

@@ -124,7 +124,7 @@ view Acceptance(index: Int, offer: Booking) {
   fn accept() {
     if @refusal is not none { return }
     night = offer.night
-    play.accept(index)
+    play.make(:accept(index))
     Window.focus("booking-{night}")
   }
 

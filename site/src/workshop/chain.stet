@@ -20,7 +20,7 @@ pub view Chain() {
       id={screen => screen.set}
       name={screen => words.set_name(play.game.stock, screen.set)}
       label="Sets on the cable"
-      on.move={play.work(:splice(value.id, value.to.index))}
+      on.move={play.make(:work(:splice(value.id, value.to.index)))}
     >
       view row(screen) { <Link screen={screen}/> }
     </Sortable>
@@ -44,7 +44,7 @@ view Link(screen: Screen) {
       aria-label="Send {name} to the end"
       data-tip="Send to the end"
       aria-disabled={position == @last}
-      on.click={play.work(:splice(screen.set, @last))}
+      on.click={play.make(:work(:splice(screen.set, @last)))}
     >
       <Icon name={icons.arrow_down_to_line}/>
     </button>

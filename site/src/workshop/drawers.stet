@@ -68,8 +68,12 @@ view MoveButton(id: Int) {
   part = play.game.stock.parts.get(id) else return
 
   if play.game.stock.places[id] == :drawer {
-    <button id="move-{id}" class="ghost small" on.click={play.work(:scrap(id))}>"Bin"</button>
+    <button id="move-{id}" class="ghost small" on.click={play.make(:work(:scrap(id)))}>
+      "Bin"
+    </button>
   } else if part.grade() != :dead {
-    <button id="move-{id}" class="ghost small" on.click={play.work(:put_away(id))}>"Keep"</button>
+    <button id="move-{id}" class="ghost small" on.click={play.make(:work(:put_away(id)))}>
+      "Keep"
+    </button>
   }
 }

@@ -18,7 +18,7 @@ pub view Socket(set: Int, kind: Kind) {
         <button
           class="ghost small"
           aria-label="Pull the {kind.noun}"
-          on.click={play.work(:put_away(id))}
+          on.click={play.make(:work(:put_away(id)))}
         >
           "Pull"
         </button>
@@ -55,7 +55,7 @@ view Spares(set: Int, kind: Kind) {
       <button
         class="small is-{part.grade().name}"
         aria-label="Fit a {kind.noun} that's {words.wear(part)}"
-        on.click={play.work(:fit(id, set))}
+        on.click={play.make(:work(:fit(id, set)))}
       >
         "{part.wear}%"
       </button>

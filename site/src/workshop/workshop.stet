@@ -2,8 +2,10 @@
 import icons { Icon }
 import widgets/tabs
 import ../attention { Pane }
+import ../history
 import ../play
 import ../rules/chores
+import ../show
 import ./auction_room { AuctionRoom }
 import ./bench { Bench }
 import ./booking_desk { BookingDesk }
@@ -22,7 +24,7 @@ fn waiting_in(pane: Pane) -> Int {
 }
 
 pub view Workshop() {
-  <aside class="workshop" aria-label="Workshop" inert={play.is_showing}>
+  <aside class="workshop" aria-label="Workshop" inert={show.is_on}>
     <tabs.Tabs
       id="panes"
       aria-label="Workshop panes"
@@ -53,7 +55,7 @@ view Tools() {
     <button
       aria-disabled={not chores.can_mend_wall(play.game)}
       data-tip="Fit the best spares to every set on the wall"
-      on.click={play.mend(play.game.wall.sets())}
+      on.click={play.make(:mend(play.game.wall.sets()))}
     >
       <Icon name={icons.wrench}/>"Mend the wall"
     </button>
@@ -61,11 +63,11 @@ view Tools() {
       <input
         type="checkbox"
         checked={play.game.mends_each_morning}
-        on.change={play.mend_each_morning(checked)}
+        on.change={play.make(:mend_each_morning(checked))}
       />
       "Mend each morning"
     </label>
-    <button disabled={not play.can_undo} on.click={play.take_back()}>
+    <button disabled={not history.can_undo} on.click={play.take_back()}>
       <Icon name={icons.undo_2}/>"Undo"
     </button>
   </div>
