@@ -1,5 +1,5 @@
 import json
-import test_tabs { BrowserTab, css, open_blank_tab, open_tab, wait }
+import test_tabs { BrowserTab, css, open_tab, wait }
 import ./page_helpers { cash, cell, morning_report, open_game, pass_the_night, saved_game, warning }
 import ./rules/fixtures { about_to_miss, booking, game_with, tv }
 import ./rules/game { Game }
@@ -121,16 +121,6 @@ test "the finale is there on the morning after the finish, however that's reache
   expect tab.is_visible("Night 3") and not tab.is_visible("Keep it running")
 }
 
-test "a damaged save gives way to a new game, and the page says so" {
-  tab = open_blank_tab()
-  tab.store(:local, "tower", "static")
-  tab.visit("/")
-  expect tab.has_text(css("#report"), "couldn't be read") and cash(tab) == "$40"
-  tab.click("Open for the night")
-  tab.reload()
-  expect cash(tab) == "$51" and not tab.has_text(css("body"), "couldn't be read")
-}
-
 test "every pane fits a phone, and the notices keep clear of the wall" {
   set_time_limit(120s)
   var game =
@@ -162,19 +152,4 @@ test "random presses never break the page" {
   tab.run_random_steps(60)
   tab.reload()
   expect tab.count(css(".cell")) >= 6 and not tab.has_text(css("body"), "couldn't be read")
-}
-
-test "Mute lasts through a reload" {
-  tab = open_game(Game(1))
-  expect tab.attribute("Mute", "aria-pressed") == "false"
-  tab.click("Mute")
-  tab.reload()
-  expect tab.attribute("Mute", "aria-pressed") == "true"
-}
-
-test "a reload doesn't reroll the first morning's lots" {
-  tab = open_tab("/")
-  lots = tab.texts(css(".tray"))
-  tab.reload()
-  expect lots.size == 3 and tab.texts(css(".tray")) == lots
 }

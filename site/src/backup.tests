@@ -1,6 +1,6 @@
 // A killed browser keeps its files, but its texts go back to how they were at some earlier time.
 import json
-import test_tabs { BrowserTab, css, open_blank_tab, open_tab, wait }
+import test_tabs { BrowserTab, css, open_blank_tab, wait }
 import ./page_helpers { cash, open_game, pass_the_night, saved_game }
 import ./rules/fixtures { booking, game_with, tv }
 import ./rules/game { Game }

@@ -60,6 +60,14 @@ test "Mend and the box sound like a job, and Undo is silent" {
   expect Speaker.heard == [:clunk, :clunk] and not saved_game(tab).mends_each_morning
 }
 
+test "Mute lasts through a reload" {
+  tab = open_game(Game(1))
+  expect tab.attribute("Mute", "aria-pressed") == "false"
+  tab.click("Mute")
+  tab.reload()
+  expect tab.attribute("Mute", "aria-pressed") == "true"
+}
+
 test "nothing sounds while Mute is on, even after a reload" {
   set_time_limit(120s)
   tab = open_yard()

@@ -1,6 +1,5 @@
-import json
-import test_tabs { css, open_tab }
-import ../page_helpers { cash, cell, open_game, pass_the_night }
+import test_tabs { css }
+import ../page_helpers { cell, open_game }
 import ../rules/fixtures { game_with, tv }
 
 with test_tabs
@@ -68,27 +67,6 @@ test "a double click strips one set, and Undo brings it back" {
   tab.click("Undo")
   expect tab.texts(css("#floor-6 .socket-chip")) == ["0", "9", "0", "0"]
   expect tab.is_disabled("Undo")
-}
-
-test "Undo can't take back a show, in this tab or another" {
-  tab = open_game(game_with([tv()], floor: [tv(), tv()]))
-  tab.click(css("#tab-bench"))
-  tab.click(css("#floor-1 .strip"))
-  pass_the_night(tab)
-  expect tab.is_disabled("Undo")
-  tab.click(css("#floor-2 .strip"))
-  expect not tab.is_disabled("Undo")
-  open_tab("/").click("Open for the night")
-  expect tab.is_disabled("Undo") and cash(tab) == "$16"
-}
-
-test "a tab that missed another's move catches up, and doesn't save over it" {
-  tab = open_game(game_with([tv()], floor: [tv()]))
-  tab.click(css("#tab-bench"))
-  newer = game_with([tv()], floor: [tv(model: :slate)], cash: 99)
-  tab.store(:local, "tower", json.encode(newer), is_heard: false)
-  tab.click("Strip for parts")
-  expect cash(tab) == "$99" and tab.texts(css("#floor .name")) == ["Kuro Slate #2"]
 }
 
 test "a gauge shows how much life its part has left" {

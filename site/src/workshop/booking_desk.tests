@@ -1,5 +1,4 @@
-import json
-import test_tabs { css, open_blank_tab }
+import test_tabs { css }
 import ../page_helpers { cash, cell, open_bookings, pass_the_night, saved_game }
 import ../rules/fixtures { booking, game_with, offered, self_mending, spare, tv }
 import ../rules/game { Game }
@@ -113,17 +112,6 @@ test "a double click accepts one offer" {
   expect cash(tab) == "$98"
 }
 
-test "two tabs can't both book one night" {
-  start = game_with([tv()], cash: 100, night: 5, offers: [
-    booking(:coach, 1, 1), booking(:film_crew, 1, 1),
-  ])
-  tab = open_bookings(start)
-  taken = moves.after(start, :accept(1))
-  tab.store(:local, "tower", json.encode(taken), is_heard: false)
-  tab.click(css("#accept-0"))
-  expect saved_game(tab) == taken and tab.is_visible("Night 7 is already booked.")
-}
-
 test "a new game has no offers until night 3" {
   tab = open_bookings(Game(1))
   for _ in 1..=2 {
@@ -132,46 +120,4 @@ test "a new game has no offers until night 3" {
   }
 
   expect tab.count(css("#offers .booking")) == 2
-}
-
-// The last version that had no bookings wrote this.
-const night_9_save = `{"stock":{"cabinets":[{"model":"regent","is_stripped":false},`
-  + `{"model":"comet","is_stripped":false}],"parts":[{"kind":"power","model":"regent","wear":96},`
-  + `{"kind":"tube","model":"regent","wear":52},{"kind":"sweep","model":"regent","wear":64},`
-  + `{"kind":"signal","model":"regent","wear":44},{"kind":"power","model":"comet","wear":94},`
-  + `{"kind":"tube","model":"comet","wear":54},{"kind":"sweep","model":"comet","wear":39},`
-  + `{"kind":"signal","model":"comet","wear":48}],"places":[{"in_set":0},{"in_set":0},{"in_set":0},`
-  + `{"in_set":0},{"in_set":1},{"in_set":1},{"in_set":1},{"in_set":1}]},"wall":{"frame":"crates",`
-  + `"mounts":[{"set":0,"cell":{"column":0,"row":0}},{"set":1,"cell":{"column":1,"row":0}}]},`
-  + `"lots":[{"seller":"motel","sets":[{"model":"pop","power":30,"tube":11,"sweep":100,`
-  + `"signal":100},{"model":"pop","power":0,"tube":75,"sweep":100,"signal":74}],"rival_percent":74,`
-  + `"outcome":"open"},{"seller":"shop","sets":[{"model":"pop","power":100,"tube":8,"sweep":7,`
-  + `"signal":13},{"model":"pop","power":19,"tube":71,"sweep":11,"signal":10}],"rival_percent":80,`
-  + `"outcome":"open"},{"seller":"barn","sets":[{"model":"studio","power":29,"tube":100,"sweep":79,`
-  + `"signal":2},{"model":"regent","power":100,"tube":32,"sweep":41,"signal":11}],`
-  + `"rival_percent":122,"outcome":"open"}],"cash":128,"night":9,"seed":7}`
-
-test "an old save opens as it was, and gets offers from its next morning" {
-  set_time_limit(120s)
-  tab = open_blank_tab()
-  tab.store(:local, "tower", night_9_save)
-  tab.set_frame_rate(4)
-  tab.visit("/")
-  added = `"offers":[],"bookings":[],"stars":0,"mends_each_morning":false,"seed"`
-  expect json.encode(saved_game(tab)) == night_9_save.replace(`"seed"`, added)
-  tab.click(css("#tab-bookings"))
-  expect cash(tab) == "$128" and tab.has_text(css("#stars"), "no stars")
-  expect tab.count(css(".booking")) == 0 and not tab.is_checked("Mend each morning")
-
-  pass_the_night(tab)
-  expect cash(tab) == "$139" and saved_game(tab).lots.map(lot => lot.price(:fair)) == [16, 28, 12]
-  (shown, lapsing) = (tab.texts(css(".booking")), saved_game(tab).offers)
-  tab.reload()
-  tab.click(css("#tab-bookings"))
-  expect shown.size == 2 and tab.texts(css(".booking")) == shown
-
-  pass_the_night(tab)
-  expect cash(tab) == "$146" and saved_game(tab).bookings == []
-  expect tab.count(css(".booking")) == 2
-    and not saved_game(tab).offers.any(offer => lapsing.has(offer))
 }

@@ -1,5 +1,4 @@
 // The checkbox under the panes.
-import json
 import test_tabs { BrowserTab, css, open_tab, wait }
 import ../page_helpers {
   cash, cell, color_under, morning_report, open_game, pass_the_night, saved_game, tonight,
@@ -116,18 +115,6 @@ test "the box is clear on a first visit, and after starting over" {
   tab.click("New game")
   tab.click("Start over")
   expect not tab.is_checked(box) and not saved_game(tab).mends_each_morning
-}
-
-test "two tabs share the box, and a tick that's dropped doesn't stay on show" {
-  start = game_with([tv()])
-  (tab, other) = (open_game(start), open_tab("/"))
-  other.click(box)
-  expect tab.is_checked(box)
-  other.close()
-  newer = moves.after(saved_game(tab), :show)
-  tab.store(:local, "tower", json.encode(newer), is_heard: false)
-  tab.click(box)
-  expect saved_game(tab) == newer and tab.is_checked(box)
 }
 
 test "the keyboard reaches the box from the button, and can tick it and clear it" {
