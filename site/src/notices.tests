@@ -1,6 +1,9 @@
 import test_tabs { BrowserTab, css }
-import ./page_helpers { cell, open_bookings, pass_the_night }
-import ./rules/fixtures { booking, game_with, spare, tv, with_one_supply }
+import ./page_helpers { cell, morning_report, open_bookings, open_game, pass_the_night, tonight }
+import ./rules/fixtures {
+  booking, game_with, self_mending, spare, tiring_supply, tv, with_one_supply,
+}
+import ./rules/moves
 import ./rules/wall { Frame }
 
 with test_tabs
@@ -96,4 +99,36 @@ test "the advice follows a Mend that it had passed over, and its Undo" {
   tab.click("Undo")
   expect tab.texts(css(".outlook")) == ["On course"]
   expect tab.has_text(css("#advice"), "Open for the night")
+}
+
+test "the report counts what wore out, even if it was replaced, and then any spares fitted" {
+  set_time_limit(120s)
+  (game, news) = each(
+    (tiring_supply(), "$33. 1 part grew tired. 1 spare was fitted."),
+    (moves.after(tiring_supply(), :mend_each_morning(false)), "$33. 1 part grew tired."),
+    (
+      self_mending(tv(tube: 58), [spare(:tube, 20)], last: tv(tube: 98)),
+      "$32. 1 part grew tired and 1 part died. 1 spare was fitted.",
+    ),
+    (
+      self_mending(tv(sweep: 50), [spare(:sweep, 0), spare(:tube, 0)], floor: [tv(tube: 100)]),
+      "$33. Nothing wore out.",
+    ),
+    (
+      self_mending(tv(power: 70, signal: 100), [tv()]),
+      "$3. Nothing wore out. 2 spares were fitted.",
+    ),
+  )
+
+  tab = open_game(game)
+  pass_the_night(tab)
+  expect morning_report(tab) == "Night 5 took {news}"
+}
+
+test "the report counts only its own morning's spares" {
+  tab = open_game(self_mending(tv(signal: 58), [spare(:signal, 57)]))
+  pass_the_night(tab)
+  expect morning_report(tab) == "Night 5 took $33. 1 part grew tired. 1 spare was fitted."
+  pass_the_night(tab)
+  expect morning_report(tab) == "Night 6 took $33. 1 part grew tired." and tonight(tab) == "$27"
 }

@@ -108,6 +108,11 @@ pub fn self_mending(
   )
 }
 
+// The first set's power supply will tire tonight, and there are two spares for it.
+pub fn tiring_supply() -> Game {
+  self_mending(tv(power: 58), [spare(:power, 30), spare(:power, 10)])
+}
+
 // The morning of night 5, with the box ticked and one new power supply in the drawers.
 pub fn with_one_supply(hung: [Junk], bookings: List<Booking>, floor: [Junk] = []) -> Game {
   spares = [spare(:power, 0)]

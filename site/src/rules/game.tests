@@ -1,5 +1,7 @@
+import ./fixtures {
+  booking, game_with, offered, self_mending, spare, split_rack, tiring_supply, tv,
+}
 import ./parts { Kind }
-import ./fixtures { booking, game_with, offered, self_mending, spare, split_rack, tv }
 
 test "a game starts with two flickering sets, which both work" {
   game = Game(1)
@@ -195,7 +197,7 @@ fn wear_of(game: Game, set: Int, kind: Kind) -> Int? {
 
 test "a show ends by fitting the least worn spare, unworn, and only if the box is ticked" {
   (is_ticked, supply, drawers, tonight) = each((true, 10, [61, 30], 33), (false, 61, [30, 10], 32))
-  var game = self_mending(tv(power: 58), [spare(:power, 30), spare(:power, 10)])
+  var game = tiring_supply()
   game.set_mends_each_morning(is_ticked)
   places = copy game.stock.places
   game.hold_show()

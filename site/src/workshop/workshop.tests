@@ -1,20 +1,14 @@
 // The checkbox under the panes.
 import test_tabs { BrowserTab, css, open_tab, wait }
 import ../page_helpers {
-  cash, cell, color_under, morning_report, open_game, pass_the_night, saved_game, tonight,
-  vividness,
+  cash, cell, color_under, open_game, pass_the_night, saved_game, tonight, vividness,
 }
-import ../rules/fixtures { game_with, self_mending, spare, tv }
-import ../rules/game { Game }
+import ../rules/fixtures { game_with, self_mending, spare, tiring_supply, tv }
 import ../rules/moves
 
 with test_tabs
 
 const box = "Mend each morning"
-
-fn tiring_supply() -> Game {
-  self_mending(tv(power: 58), [spare(:power, 30), spare(:power, 10)])
-}
 
 test "the player wakes to a wall that's mended once and for good, even after a reload in the show" {
   set_time_limit(120s)
@@ -38,38 +32,6 @@ test "with the box cleared, the morning moves no part, and the button still mend
   expect cash(tab) == "$33" and tonight(tab) == "$32" and not tab.is_checked(box)
   tab.click("Mend the wall")
   expect tonight(tab) == "$33" and not tab.is_checked(box)
-}
-
-test "the report counts what wore out, even if it was replaced, and then any spares fitted" {
-  set_time_limit(120s)
-  (game, news) = each(
-    (tiring_supply(), "$33. 1 part grew tired. 1 spare was fitted."),
-    (moves.after(tiring_supply(), :mend_each_morning(false)), "$33. 1 part grew tired."),
-    (
-      self_mending(tv(tube: 58), [spare(:tube, 20)], last: tv(tube: 98)),
-      "$32. 1 part grew tired and 1 part died. 1 spare was fitted.",
-    ),
-    (
-      self_mending(tv(sweep: 50), [spare(:sweep, 0), spare(:tube, 0)], floor: [tv(tube: 100)]),
-      "$33. Nothing wore out.",
-    ),
-    (
-      self_mending(tv(power: 70, signal: 100), [tv()]),
-      "$3. Nothing wore out. 2 spares were fitted.",
-    ),
-  )
-
-  tab = open_game(game)
-  pass_the_night(tab)
-  expect morning_report(tab) == "Night 5 took {news}"
-}
-
-test "the report counts only its own morning's spares" {
-  tab = open_game(self_mending(tv(signal: 58), [spare(:signal, 57)]))
-  pass_the_night(tab)
-  expect morning_report(tab) == "Night 5 took $33. 1 part grew tired. 1 spare was fitted."
-  pass_the_night(tab)
-  expect morning_report(tab) == "Night 6 took $33. 1 part grew tired." and tonight(tab) == "$27"
 }
 
 fn shows_static(tab: BrowserTab) -> Bool {
