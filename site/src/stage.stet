@@ -2,6 +2,7 @@
 import browser
 import ./attention
 import ./cells { Cells }
+import ./paint/motion { Motion }
 import ./paint/picture { Picture }
 import ./paint/scene { Scene }
 import ./paint/shapes
@@ -21,11 +22,9 @@ fn animate(canvas: HTMLCanvasElement) {
   var picture = Picture.new() else return
   loop {
     now = await Window.next_frame()
-    picture.is_still = Window.matches_media("(prefers-reduced-motion: reduce)")
     density = min(window.device_pixel_ratio, 2.0)
     shapes.resize(canvas, F64(canvas.client_width) * density, F64(canvas.client_height) * density)
-    seconds = if picture.is_still { 1.0 } else { now / 1000.0 }
-    scene.paint(pen, edit picture, @shown, seconds, show.progress())
+    scene.paint(pen, edit picture, @shown, Motion(now / 1000.0, show.progress()))
   }
 }
 

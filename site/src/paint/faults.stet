@@ -3,15 +3,9 @@ import browser
 import ../rules/screens { Screen }
 import ./layout { Area }
 import ./picture { Picture }
-import ./shapes { Pen, at, box, glow, line, scatter, wash, wave }
+import ./shapes { Pen, at, box, glow, line, wash, wave }
 
-// At this moment a roll's bar and a flicker's hum are both near the middle of the glass. Stopped at
-// its own time, a set could hide them at the edge for good.
-const still_seconds = 1.5
-
-pub fn paint_screen(pen: Pen, glass: Area, screen: Screen, picture: Picture, clock: F64) {
-  // Each set keeps its own time, so that no two roll or flicker in step.
-  seconds = if picture.is_still { still_seconds } else { clock + 9 * scatter(screen.set, 1) }
+pub fn paint_screen(pen: Pen, glass: Area, screen: Screen, picture: Picture, seconds: F64) {
   grades = screen.grades
   box(pen, glass, "#0d1014")
   if grades.power == :dead { return }

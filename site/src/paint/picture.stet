@@ -7,16 +7,10 @@ import ./tapes/tapes { Tape }
 
 const noise_size = 128
 
-// `area` is the part of the scene that the picture covers. It `is_still` for someone who has asked
-// for less motion. A browser that restarts its graphics wipes every canvas, so the `noise` is kept
-// as plain pixels, and put on the `noise_pen`'s canvas for each frame.
-pub type Picture {
-  pen: Pen,
-  noise: ImageData,
-  noise_pen: Pen,
-  area: Area,
-  pub is_still: Bool = false,
-}
+// `area` is the part of the scene that the picture covers. A browser that restarts its graphics
+// wipes every canvas, so the `noise` is kept as plain pixels, and put on the `noise_pen`'s canvas
+// for each frame.
+pub type Picture { pen: Pen, noise: ImageData, noise_pen: Pen, area: Area }
 
 pub fn Picture.new() -> Picture? {
   Picture {

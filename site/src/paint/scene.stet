@@ -8,6 +8,7 @@ import ./desert
 import ./fireworks
 import ./frame
 import ./layout { Area }
+import ./motion { Motion }
 import ./parking { Parking }
 import ./picture { Picture }
 import ./props
@@ -15,10 +16,6 @@ import ./sets
 import ./shapes { Pen }
 import ./tapes/tapes { Tape }
 import ./visitors
-
-// With less motion, a show is held at this point, when the sky is dark, every car has parked and
-// several fireworks are open.
-const still_progress = 0.5
 
 // The screens and takings follow from the game. They're here so that they aren't worked out for
 // every frame.
@@ -30,9 +27,8 @@ pub data Scene {
   shows_cable: Bool,
 }
 
-// `played` is how much of the show has played, if one is on.
-pub fn paint(pen: Pen, edit picture: Picture, scene: Scene, seconds: F64, played: F64?) {
-  show = played.map(progress => if picture.is_still { still_progress } else { progress })
+pub fn paint(pen: Pen, edit picture: Picture, scene: Scene, motion: Motion) {
+  (seconds, show) = (motion.seconds(), motion.show_progress())
   built = scene.game.wall.frame
   seen = aim(pen, layout.shot(built))
   darkness = show.map(progress => min(8 * min(progress, 1 - progress), 1.0)) else 0.0
@@ -42,15 +38,15 @@ pub fn paint(pen: Pen, edit picture: Picture, scene: Scene, seconds: F64, played
   }
 
   paint_yard(pen, scene, seconds)
-  paint_wall(pen, edit picture, scene, F64(pen.canvas.width) / seen.width, seconds)
+  paint_wall(pen, edit picture, scene, F64(pen.canvas.width) / seen.width, motion)
   if show is some(progress) {
-    paint_show(pen, scene, progress, picture.is_still)
+    paint_show(pen, scene, progress, motion)
   } else {
     visitors.passing_car(pen, seen, seconds)
   }
 }
 
-fn paint_show(pen: Pen, scene: Scene, progress: F64, is_still: Bool) {
+fn paint_show(pen: Pen, scene: Scene, progress: F64, motion: Motion) {
   claim before visitors.audience(_, parking, admission, _, _) {
     parking.cars.size == scene.takings.cars and admission == scene.takings.admission()
   }
@@ -59,9 +55,9 @@ fn paint_show(pen: Pen, scene: Scene, progress: F64, is_still: Bool) {
 
   area = layout.wall_area(scene.game.wall.frame)
   parked = Parking(area, scene.takings.cars, scene.takings.visit is not none)
-  visitors.audience(pen, parked, scene.takings.admission(), progress, is_still)
-  if scene.takings.visit is some(visit) { visitors.bus(pen, parked.bus, visit, progress, is_still) }
-  if not is_still {
+  visitors.audience(pen, parked, scene.takings.admission(), progress, motion)
+  if scene.takings.visit is some(visit) { visitors.bus(pen, parked.bus, visit, progress, motion) }
+  if motion.has_flying_coins() {
     visitors.tossed_coins(pen, area, scene.takings.tips, progress)
   }
 }
@@ -76,14 +72,14 @@ fn paint_yard(pen: Pen, scene: Scene, seconds: F64) {
   props.scrap_bin(pen, area, scene.game.stock.places.count(place => place == :scrap_bin))
 }
 
-fn paint_wall(pen: Pen, edit picture: Picture, scene: Scene, sharpness: F64, seconds: F64) {
-  built = scene.game.wall.frame
+fn paint_wall(pen: Pen, edit picture: Picture, scene: Scene, sharpness: F64, motion: Motion) {
+  (built, seconds) = (scene.game.wall.frame, motion.seconds())
   frame.paint(pen, built, seconds)
 
   // The picture covers just the sets that are there, so it grows with the wall.
   covered = layout.area_around(built, scene.screens.map(screen => screen.cell))
   picture.play(scene.tape, covered, sharpness, seconds)
-  sets.paint(pen, scene.game, scene.screens, picture, seconds)
+  sets.paint(pen, scene.game, scene.screens, picture, motion)
   if scene.takings.admission() > 0 {
     props.marquee(pen, layout.stretch_area(built, scene.takings.stretch), seconds)
   }

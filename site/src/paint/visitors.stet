@@ -2,14 +2,12 @@
 import browser
 import ../rules/bookings { Party, Visit }
 import ./layout { Area, road }
+import ./motion { Motion }
 import ./parking { Parking, Spot }
 import ./props
 import ./shapes { Pen, at, box, disc, glow, label, oval, polygon, scatter, wave }
 
 const paints: List<Text> = ["#3f8f8c", "#b9493f", "#d2a94e", "#5a6fb5", "#cfc5b4", "#a05a92"]
-
-// At this age a fare has risen clear of its car, and hasn't begun to fade.
-const still_fare_age = 0.25
 
 pub fn passing_car(pen: Pen, seen: Area, seconds: F64) {
   trip = seconds / 9
@@ -31,8 +29,8 @@ pub fn passing_car(pen: Pen, seen: Area, seconds: F64) {
 }
 
 // The cars pull in one by one, and each pays as it parks. `progress` runs from 0 to 1 over the
-// show. No moment of it has all the fares in plain sight, so a still scene gives them one age.
-pub fn audience(pen: Pen, parking: Parking, admission: Int, progress: F64, is_still: Bool) {
+// show.
+pub fn audience(pen: Pen, parking: Parking, admission: Int, progress: F64, motion: Motion) {
   // Whatever is written over a car is the admission, or a jeer if that's nothing.
   claim before label(_, text, _, _, _, _) {
     text == if admission == 0 { "Boo!" } else { "+${admission}" }
@@ -44,14 +42,14 @@ pub fn audience(pen: Pen, parking: Parking, admission: Int, progress: F64, is_st
     since_arrival = progress - 0.04 - 0.36 * F64(i * 127 % cars) / F64(cars)
     pull_in(pen, spot, since_arrival, progress, () => {
       parked_car(pen, paints[i % paints.size], wave(progress * 6 + scatter(i, 1)))
-      age = if is_still { still_fare_age } else { (since_arrival - 0.12) / 0.3 }
+      age = motion.fare_age((since_arrival - 0.12) / 0.3)
       fare(pen, admission, age, parking.has_two_rows)
     })
   }
 }
 
 // The bus comes early, and its verdict stays up for most of the show.
-pub fn bus(pen: Pen, spot: Spot, visit: Visit, progress: F64, is_still: Bool) {
+pub fn bus(pen: Pen, spot: Spot, visit: Visit, progress: F64, motion: Motion) {
   // A party pays no admission, so all that's written over its bus is what its booking pays.
   claim before label(_, text, _, _, _, _) {
     text == if visit.is_kept { "+${visit.booking.fee() + visit.booking.deposit()}" } else { "Boo!" }
@@ -59,7 +57,7 @@ pub fn bus(pen: Pen, spot: Spot, visit: Visit, progress: F64, is_still: Bool) {
 
   pull_in(pen, spot, progress - 0.1, progress, () => {
     parked_bus(pen, livery(visit.booking.party))
-    age = if is_still { still_fare_age } else { (progress - 0.22) / 0.66 }
+    age = motion.fare_age((progress - 0.22) / 0.66)
     fare(pen, visit.payment(), age, true)
   })
 }
