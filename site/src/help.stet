@@ -1,8 +1,8 @@
 // The page of instructions.
 import widgets/dialog
-import ./rules/bookings { most_stars }
+import ./rules/bookings { coach_fee, collectors_fee, film_crew_fee, most_nights_ahead, most_stars }
 import ./rules/offers
-import ./rules/parts { Kind, tired_at }
+import ./rules/parts { Kind, dead_at, tired_at }
 import ./rules/takings { pity_tips }
 import ./words
 import ./workshop/badges { KindIcon }
@@ -34,10 +34,10 @@ pub view Help(on.close) {
     </p>
     <h3>"Bookings and stars"</h3>
     <p>
-      "From night {offers.first_night}, each morning brings two offers. Each is for a block of screens, width by height, two to four nights ahead. A coach party pays $4 a screen if they all work, a film crew $6 if they're flawless, and a collectors' club $10 if they work and are of its make."
+      "From night {offers.first_night}, each morning brings two offers. Each is for a block of screens, width by height, {words.spelled(offers.fewest_nights_ahead)} to {words.spelled(most_nights_ahead)} nights ahead. A coach party pays ${coach_fee} a screen if they all work, a film crew ${film_crew_fee} if they're flawless, and a collectors' club ${collectors_fee} if they work and are of its make."
     </p>
     <p>
-      "Accepting costs a deposit of half the fee. A night can be booked only once, and you can't cancel or undo a booking. If the block is anywhere on the wall as that show opens, and not turned, you get the fee, your deposit and a star. If not, you lose the deposit and two stars. Each star, up to {most_stars}, brings one more car."
+      "Accepting costs a deposit of half the fee. A night can be booked only once, and you can't cancel or undo a booking. If the block is anywhere on the wall as that show opens, and not turned, you get the fee, your deposit and a star. If not, you lose {words.penalty()}. Each star, up to {most_stars}, brings one more car."
     </p>
     <p>
       "The forecast supposes that you only open each night, and counts on Mend each morning if that's ticked. "
@@ -49,7 +49,7 @@ pub view Help(on.close) {
     </p>
     <h3>"Reading the picture"</h3>
     <p>
-      "Every show wears the parts on the wall. At {tired_at}% a part is tired, which shows, and at 100% it's dead, which puts its screen out. The four lamps on a set stand for these parts, in order."
+      "Every show wears the parts on the wall. At {tired_at}% a part is tired, which shows, and at {dead_at}% it's dead, which puts its screen out. The four lamps on a set stand for these parts, in order."
     </p>
     <ul class="symptoms">
       for kind in Kind.all {

@@ -1,5 +1,5 @@
 // How the page describes sets, parts, bookings and money.
-import ./rules/bookings { Booking, Party, Stars, Visit }
+import ./rules/bookings { Booking, Party, Stars, Visit, stars_lost_by_a_miss }
 import ./rules/parts { Grade, Kind, Model, Part }
 import ./rules/report { Report }
 import ./rules/screens { Screen }
@@ -8,6 +8,11 @@ import ./rules/stretch { Stretch }
 import ./rules/wall { Cell }
 
 pub fn dollars(amount: Int) -> Text { "${amount.with_commas()}" }
+
+// A small number as it's written in a sentence.
+pub fn spelled(count: Int) -> Text {
+  ["no", "one", "two", "three", "four", "five"].get(count).map(word => "{word}") else "{count}"
+}
 
 pub fn set_name(stock: Stock, set: Int) -> Text { "{stock.cabinets[set].model.title} #{set + 1}" }
 
@@ -118,6 +123,9 @@ pub fn how_soon(night: Int, tonight: Int) -> Text {
 pub fn stars(count: Int) -> Text {
   if count == 0 { "no stars" } else { count.with_noun("star", "stars") }
 }
+
+// What a missed booking costs, whichever it is.
+pub fn penalty() -> Text { "the deposit and {spelled(stars_lost_by_a_miss)} stars" }
 
 pub fn morning_news(report: Report) -> Text {
   var losses = List<Text>()

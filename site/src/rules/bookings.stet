@@ -8,14 +8,20 @@ import ./wall { Cell, Frame, Wall }
 
 pub const most_nights_ahead = 4
 pub const most_stars = 5
+pub const stars_lost_by_a_miss = 2
+
+// What each party pays for one screen, in dollars.
+pub const coach_fee = 4
+pub const film_crew_fee = 6
+pub const collectors_fee = 10
 
 pub type Stars = Int where 0 <= it <= most_stars
 pub type Party = coach | film_crew | collectors(Make)
 
 table fee_per_screen(party: Party) -> Int {
-  :coach         => 4
-  :film_crew     => 6
-  :collectors(_) => 10
+  :coach         => coach_fee
+  :film_crew     => film_crew_fee
+  :collectors(_) => collectors_fee
 }
 
 // A party wants a block of screens on one night. Until it's accepted, this is called an offer.
@@ -85,7 +91,7 @@ pub fn Visit.payment(self) -> Int {
 }
 
 pub fn Visit.stars_after(self, stars: Stars) -> Stars {
-  if @is_kept { min(stars + 1, most_stars) } else { max(stars - 2, 0) }
+  if @is_kept { min(stars + 1, most_stars) } else { max(stars - stars_lost_by_a_miss, 0) }
 }
 
 // What a party asks of a cell, said of the parts alone so that it shares no mistake with the code.

@@ -5,7 +5,7 @@ import ./parts { Make }
 import ./wall { Frame }
 
 pub const first_night = 3
-const fewest_nights_ahead = 2
+pub const fewest_nights_ahead = 2
 
 // Each block's width and height. A player who doesn't plan keeps about half of these.
 table block_sizes(frame: Frame, party: Party) -> List<(Int, Int)> {

@@ -10,7 +10,7 @@ import ./badges { KindIcon, StarRow }
 
 pub view BookingDesk() {
   <p class="note">
-    "Promise a party a block of screens, width by height, anywhere on the wall. Keep it for the fee, your deposit back and a star. Miss it, and you lose the deposit and two stars."
+    "Promise a party a block of screens, width by height, anywhere on the wall. Keep it for the fee, your deposit back and a star. Miss it, and you lose {words.penalty()}."
   </p>
   <p class="note" id="stars">
     <StarRow stars={play.game.stars}/>
