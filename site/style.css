@@ -75,13 +75,6 @@
 .is-dead, .is-missing, .is-not_ready { color: var(--dead) }
 .is-untested { color: var(--muted-foreground) }
 
-/* The ground in front of the wall is over 17% of its shot, so in a wide window that much of the stage
-   runs on under the notices. If they need more room, the stage shrinks. */
-@media (width >= 72rem) {
-  .roadside { position: relative; grid-template-rows: auto minmax(0, 83fr) minmax(auto, 17fr) auto }
-  .stage { height: calc(100% / 0.83) }
-}
-
 /* On a narrow screen the workshop goes under the wall, and the whole page scrolls. */
 @media (width < 56rem) {
   .yard { grid-template: auto 1fr / minmax(0, 1fr); height: auto; min-height: 100dvh }

@@ -8,6 +8,12 @@ pub const cell_height = 100.0
 pub const ground = 36.0
 pub const road = 128.0
 
+// How much of the shot is above the wall, to each side of it, and below it. notices.css counts on
+// the `foreground` being at least 17% of the shot's height, even with the tallest frame.
+const headroom = 115.0
+const side_room = 125.0
+const foreground = 175.0
+
 pub data Area { x: F64, y: F64, width: F64, height: F64 }
 
 pub fn Area.new(x: F64, y: F64, width: F64, height: F64) -> Area { Area { x, y, width, height } }
@@ -46,5 +52,10 @@ pub fn wall_area(frame: Frame) -> Area {
 // What has to be in view. It's fitted to the canvas, centered, and rests on the bottom edge.
 pub fn shot(frame: Frame) -> Area {
   sets = wall_area(frame)
-  Area(sets.x - 125.0, sets.y - 115.0, sets.width + 250.0, sets.height + 115.0 + 175.0)
+  Area {
+    x: sets.x - side_room,
+    y: sets.y - headroom,
+    width: sets.width + 2.0 * side_room,
+    height: sets.height + headroom + foreground,
+  }
 }
