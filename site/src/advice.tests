@@ -1,9 +1,11 @@
 import random
 import ./rules/auction { Lot }
 import ./rules/bookings { Booking, Party, Visit }
+import ./rules/chores
 import ./rules/fixtures { booking, game_with, one_green_of_six, tv, with_one_supply }
 import ./rules/forecast { Outlook }
 import ./rules/game { Job }
+import ./rules/moves { Move }
 import ./rules/parts { Grade, Junk, Model, Wear }
 
 test "a new player is sent to the auction, and then to the bench" {

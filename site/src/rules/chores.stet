@@ -19,14 +19,6 @@ pub fn is_wanted(part: Part, stock: Stock, screens: [Screen]) -> Bool {
   })
 }
 
-// The first set on the floor that has a part which the wall wants.
-pub fn donor(game: Game) -> Int? {
-  (stock, chain) = (game.stock, game.screens())
-  game.floor().first_where(set => {
-    stock.ids_in(:in_set(set)).any(id => is_wanted(stock.parts[id], stock, chain))
-  })
-}
-
 // The empty cell where one more working screen would make the largest rectangle.
 pub fn best_free_cell(game: Game) -> Cell? {
   frame = game.wall.frame
