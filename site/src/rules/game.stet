@@ -1,4 +1,4 @@
-// A whole game, and every move that a player can make in it.
+// A game's state, what always holds of it, and the rules by which it changes.
 import json { Json }
 import ./auction { Bid, Lot }
 import ./bookings { Booking, Stars, Visit, has_block, most_nights_ahead }
@@ -10,6 +10,8 @@ import ./stock { Cabinet, Place, Stock }
 import ./stretch { Stretch }
 import ./takings { Takings }
 import ./wall { Cell, Mount, Wall, next_frame }
+
+part game/jobs, game/tonight
 
 const starting_cash = 40
 
@@ -36,7 +38,7 @@ pub type Game {
   claim every i, a in @bookings {
     every j, b in @bookings { i == j or a.night != b.night }
   }
-  // These cover every move, including any that's added later. No part is lost, and only a show
+  // These cover every method, including any that's added later. No part is lost, and only a show
   // wears one.
   claim every method except [hold_show] {
     every id, part in old @stock.parts { @stock.parts.get(id) == part }
@@ -87,39 +89,6 @@ pub fn Game.screens(self) -> List<Screen> {
   screens.survey(@stock, @wall)
 }
 
-pub fn Game.takings(self) -> Takings {
-  claim result
-    == takings.count(@wall.frame, screens.survey(@stock, @wall), stars: @stars, visit: @visit())
-
-  // The same, from the parts to the dollars, and in words that the code doesn't share.
-  claim @is_lit(result.stretch) and result.admission() == cells_in(result.stretch)
-  claim every other: Stretch {
-    if @is_lit(other) { cells_in(other) <= result.admission() }
-  }
-
-  claim result.tips
-    == 3 + range_list(0, @wall.mounts.size).count(at => is_perfect(@stock, @wall, at))
-  claim result.cars == @wall.frame.cars + @stars
-  claim result.total()
-    == (@wall.frame.cars + @stars) * result.admission() + result.tips + @owed_tonight()
-
-  prove every at in 0..@wall.mounts.size {
-    screen = screens.survey(@stock, @wall)[at]
-    screen.is_working() == works(@stock, @wall, at)
-      and screen.is_flawless() == is_perfect(@stock, @wall, at)
-  } by {
-    screens.a_screen_is_judged_by_its_parts(@stock, @wall, at)
-  }
-
-  takings.count(@wall.frame, @screens(), stars: @stars, visit: @visit())
-}
-
-// The fee and the deposit, if tonight is booked and the wall has what was asked for.
-spec fn Game.owed_tonight(self) -> Int {
-  booking = @booking_on(@night) else return 0
-  if has_block(booking, @stock, @wall) { booking.fee() + booking.deposit() } else { 0 }
-}
-
 pub fn Game.booking_on(self, night: Int) -> Booking? {
   claim if result is some(found) { @bookings.has(found) and found.night == night }
   claim every booking in @bookings {
@@ -127,30 +96,6 @@ pub fn Game.booking_on(self, night: Int) -> Booking? {
   }
 
   @bookings.first_where(booking => booking.night == night)
-}
-
-// How tonight's booking would go if the show opened now.
-fn Game.visit(self) -> Visit? {
-  claim result?.booking == @booking_on(@night)
-  claim if result is some(visit) { visit.is_kept == has_block(visit.booking, @stock, @wall) }
-
-  booking = try @booking_on(@night)
-  Visit { booking, is_kept: booking.is_met_by(@stock, @wall) }
-}
-
-// A rectangle in the frame, each of whose cells has a set that works.
-spec fn Game.is_lit(self, stretch: Stretch) -> Bool {
-  0 <= stretch.left <= stretch.right <= @wall.frame.columns
-    and 0 <= stretch.bottom <= stretch.top <= @wall.frame.rows
-    and every cell: Cell {
-      if stretch.left <= cell.column < stretch.right and stretch.bottom <= cell.row < stretch.top {
-        any at, mount in @wall.mounts { mount.cell == cell and works(@stock, @wall, at) }
-      }
-    }
-}
-
-spec fn cells_in(stretch: Stretch) -> Int {
-  (stretch.right - stretch.left) * (stretch.top - stretch.bottom)
 }
 
 pub fn Game.floor(self) -> List<Int> {
@@ -189,96 +134,6 @@ pub fn Game.is_rearranged(self, other: Game) -> Bool {
     and @bookings == other.bookings
     and @stars == other.stars
     and @seed == other.seed
-}
-
-// Work in the yard, which moves things about and costs nothing.
-pub type Job =
-  | fit(part: Int, set: Int)
-  | put_away(part: Int)
-  | scrap(part: Int)
-  | strip(set: Int)
-  | hang(set: Int, cell: Cell)
-  | take_down(set: Int)
-  | splice(set: Int, position: Int)
-
-// A job that can't be done changes nothing.
-pub fn Game.work(edit self, job: Job) {
-  // No job makes a part, loses one or changes its wear.
-  claim @stock.parts == old @stock.parts
-  claim identical(self, Game { ..old self, stock: @stock, wall: @wall })
-
-  // A job does what it says to the parts and sets that it names.
-  claim every id in 0..@stock.parts.size { @stock.places[id] == place_after(job, id, old @stock) }
-  claim is_wall_after(job, old self, @wall)
-  claim @stock.cabinets.size == old @stock.cabinets.size
-  claim every set, cabinet in old @stock.cabinets {
-    @stock.cabinets[set]
-      == if job == :strip(set) { Cabinet { ..cabinet, is_stripped: true } } else { cabinet }
-  }
-
-  // No job bins a live part unless that's what was asked for.
-  claim every id, part in @stock.parts {
-    is_binned = @stock.places[id] == :scrap_bin and (old @stock.places)[id] != :scrap_bin
-    if is_binned { job == :scrap(id) or part.wear == 100 }
-  }
-
-  // No job takes a set off the wall, unless it names that set or hangs another in its cell.
-  claim every mount in old @wall.mounts {
-    @wall.has(mount.set)
-      or job == :take_down(mount.set)
-      or job == :strip(mount.set)
-      or (job is :hang(_, cell) and cell == mount.cell)
-  }
-
-  match job {
-    :fit(part, set) => @stock.fit(part, set)
-    :put_away(part) => @stock.put_away(part)
-    :scrap(part) => @stock.scrap(part)
-    :strip(set) => {
-      @wall.take_down(set)
-      @stock.strip(set)
-    }
-    :hang(set, cell) => if @stock.has_set(set) { @wall.hang(set, cell) }
-    :take_down(set) => @wall.take_down(set)
-    :splice(set, position) => @wall.splice(set, position)
-  }
-}
-
-// Where a job leaves a part. This is written apart from Stock's code, so that it checks that code.
-spec fn place_after(job: Job, id: Int, stock: Stock) -> Place {
-  require 0 <= id < stock.parts.size
-
-  (part, place) = (stock.parts[id], stock.places[id])
-  loose = if part.wear == 100 { Place.scrap_bin } else { Place.drawer }
-  match job {
-    :fit(spare, set) if is_spare_for(spare, set, stock) => {
-      is_replaced = place == :in_set(set) and part.kind == stock.parts[spare].kind
-      if id == spare { :in_set(set) } else if is_replaced { loose } else { place }
-    }
-    :put_away(named) if named == id => loose
-    :scrap(named) if named == id => :scrap_bin
-    :strip(set) if place == :in_set(set) => loose
-    else => place
-  }
-}
-
-spec fn is_spare_for(id: Int, set: Int, stock: Stock) -> Bool {
-  stock.places.get(id) == :drawer
-    and stock.cabinets.get(set) is some(cabinet)
-    and not cabinet.is_stripped
-    and stock.parts[id].fits(cabinet.model)
-}
-
-spec fn is_wall_after(job: Job, before: Game, wall: Wall) -> Bool {
-  was = before.wall
-  wall.frame == was.frame and match job {
-    :strip(set) | :take_down(set) => wall.mounts == was.mounts.filter(mount => mount.set != set)
-    :hang(set, cell) if before.stock.has_set(set) and was.frame.has(cell) =>
-      wall.has_hung(set, cell, was)
-    :splice(set, position) if was.has(set) and 0 <= position < was.mounts.size =>
-      wall.has_spliced(set, position, was)
-    else => wall == was
-  }
 }
 
 pub fn Game.mend(edit self, sets: [Int]) {

@@ -1,4 +1,5 @@
-// Every way in which one game can lead to another. The page saves nothing else, but for a new game.
+// The list of moves: every way in which one game can lead to another. The page saves only what
+// comes of one of these, a new game, or a game that's come back from the backup.
 import ./auction { Bid }
 import ./game { Game, Job }
 
