@@ -64,14 +64,7 @@ fn Party.likes(self, screen: Screen, stock: Stock) -> Bool {
 pub fn Party.liked_cells(self, stock: Stock, wall: Wall) -> List<Cell> {
   claim every cell: Cell { result.has(cell) == will_do(cell, self, stock, wall) }
 
-  prove every at in 0..wall.mounts.size {
-    screen = screens.survey(stock, wall)[at]
-    screen.is_working() == works(stock, wall, at)
-      and screen.is_flawless() == is_perfect(stock, wall, at)
-  } by {
-    screens.a_screen_is_judged_by_its_parts(stock, wall, at)
-  }
-
+  proof screens.every_screen_is_judged_by_its_parts(stock, wall)
   screens.survey(stock, wall).filter(screen => @likes(screen, stock)).map(screen => screen.cell)
 }
 

@@ -171,6 +171,16 @@ pub spec fn is_perfect(stock: Stock, wall: Wall, at: Int) -> Bool {
     and every i in 0..=at { has_part(stock, wall.mounts[i].set, :signal, 60) }
 }
 
+pub proof fn every_screen_is_judged_by_its_parts(stock: Stock, wall: Wall) {
+  claim every at in 0..wall.mounts.size {
+    screen = survey(stock, wall)[at]
+    screen.is_working() == works(stock, wall, at)
+      and screen.is_flawless() == is_perfect(stock, wall, at)
+  } by {
+    a_screen_is_judged_by_its_parts(stock, wall, at)
+  }
+}
+
 pub proof fn a_screen_is_judged_by_its_parts(stock: Stock, wall: Wall, at: Int) {
   require 0 <= at < wall.mounts.size
   claim survey(stock, wall)[at].is_working() == works(stock, wall, at)

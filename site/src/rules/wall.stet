@@ -75,15 +75,15 @@ pub fn Wall.set_at(self, cell: Cell) -> Int? {
 // end.
 pub fn Wall.hang(edit self, set: Int, cell: Cell) {
   claim @frame == old @frame
-  claim if @frame.has(cell) { @mounts.has(Mount { set, cell }) } else { identical(self, old self) }
-  claim every mount in @mounts { mount.set == set or (old self).has(mount.set) }
+  claim if @frame.has(cell) { @has_hung(set, cell, old self) } else { identical(self, old self) }
+
+  // The next two follow from that. They stay because they name the harms, and so would catch a
+  // mistake that `has_hung` shared with the code.
 
   // Every other set stays in its cell, and at its position on the cable.
   claim every i, mount in old @mounts {
     if mount.set != set and mount.cell != cell { @mounts.get(i) == mount }
   }
-
-  claim if @frame.has(cell) { @has_hung(set, cell, old self) }
 
   // Moving a set about the wall never reorders the cable.
   claim if old @has(set) { @sets() == old @sets() }

@@ -26,6 +26,9 @@ pub fn Game.work(edit self, job: Job) {
       == if job == :strip(set) { Cabinet { ..cabinet, is_stripped: true } } else { cabinet }
   }
 
+  // The next two follow from those. They stay because they name the harms, and so would catch a
+  // mistake that `place_after` or `is_wall_after` shared with the code.
+
   // No job bins a live part unless that's what was asked for.
   claim every id, part in @stock.parts {
     is_binned = @stock.places[id] == :scrap_bin and (old @stock.places)[id] != :scrap_bin

@@ -17,14 +17,7 @@ pub fn Game.takings(self) -> Takings {
   claim result.total()
     == (@wall.frame.cars + @stars) * result.admission() + result.tips + @owed_tonight()
 
-  prove every at in 0..@wall.mounts.size {
-    screen = screens.survey(@stock, @wall)[at]
-    screen.is_working() == works(@stock, @wall, at)
-      and screen.is_flawless() == is_perfect(@stock, @wall, at)
-  } by {
-    screens.a_screen_is_judged_by_its_parts(@stock, @wall, at)
-  }
-
+  proof screens.every_screen_is_judged_by_its_parts(@stock, @wall)
   takings.count(@wall.frame, @screens(), stars: @stars, visit: @visit())
 }
 
