@@ -22,7 +22,7 @@ pub fn wear(part: Part) -> Text {
   if part.grade() == :dead { "dead" } else { "{part.grade().name}, {part.wear}% worn" }
 }
 
-pub fn outlook(part: Part) -> Text {
+pub fn life_left(part: Part) -> Text {
   nights = part.nights_left().with_noun("night", "nights")
   match part.grade() {
     :good => "tires in {nights}"

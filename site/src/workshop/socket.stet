@@ -34,7 +34,7 @@ pub view Socket(set: Int, kind: Kind) {
 view Life(part: Part) {
   <div class="life">
     <span class="gauge is-{part.grade().name}"><span style.width="{100 - part.wear}%"></span></span>
-    <small>{words.outlook(part)}</small>
+    <small>{words.life_left(part)}</small>
   </div>
 }
 
