@@ -1,5 +1,5 @@
 import test_tabs { BrowserTab, css, open_tab, wait }
-import ./page_helpers { cash, cell, morning_report, open_game, warning }
+import ./page_helpers { cash, cell, morning_report, open_game, text_of, tonight, warning }
 import ./rules/fixtures { about_to_miss, game_with, tv }
 import ./rules/game { Game }
 
@@ -18,6 +18,25 @@ test "a first visit has two flickering sets, a next step and instructions" {
   tab.click(css("#lot-barn .bid-sure"))
   expect tab.has_text(css("#advice"), "Sets are waiting")
   expect tab.texts(css(".count")) == ["2", "2"]
+}
+
+test "the first day goes as README.md says" {
+  set_time_limit(120s)
+  tab = open_tab("/")
+  tab.set_frame_rate(4)
+  expect tab.is_visible("Night 1") and cash(tab) == "$40"
+  expect tab.texts(css(".box-office dd")) == ["2 × 1", "$2 × 4 cars", "$3", "$11"]
+  tab.click(css("#lot-barn .bid-sure"))
+  tab.click(cell(0, 0))
+  expect tab.count(css(".floor-row")) == 2
+    and text_of(tab, "#diagnosis") == "Working, but flickers."
+  tab.click("Pull the signal stage")
+  expect tab.count(css(`.cell[data-tip$="is all static"]`)) == 2 and tonight(tab) == "$3"
+  tab.click("Undo")
+  expect tonight(tab) == "$11"
+  tab.click("Open for the night")
+  wait(6s)
+  expect morning_report(tab) == "Night 1 took $11. Nothing wore out."
 }
 
 test "starting over asks first, and then clears the game and its Undo" {

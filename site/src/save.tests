@@ -15,6 +15,15 @@ test "a reload doesn't reroll the first morning's lots" {
   expect lots.size == 3 and tab.texts(css(".tray")) == lots
 }
 
+test "neither the report nor Undo outlasts a reload" {
+  tab = open_game(game_with([tv()]))
+  pass_the_night(tab)
+  tab.click("Mend each morning")
+  expect morning_report(tab) != "" and not tab.is_disabled("Undo")
+  tab.reload()
+  expect morning_report(tab) == "" and tab.is_disabled("Undo")
+}
+
 // The last version that had no bookings wrote this.
 const night_9_save = `{"stock":{"cabinets":[{"model":"regent","is_stripped":false},`
   + `{"model":"comet","is_stripped":false}],"parts":[{"kind":"power","model":"regent","wear":96},`

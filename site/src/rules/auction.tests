@@ -15,6 +15,13 @@ test "a motel sells one model, and a shop one make" (seed: Int, frame: Frame) {
   expect shop.sets.all(junk => junk.model.make == shop.sets[0].model.make)
 }
 
+test "each bigger frame brings larger lots" {
+  sets = Frame.all.map(
+    frame => List.filled_by(50, seed => lots(seed, 1, frame).sum(lot => lot.sets.size)).sum()
+  )
+  for i in 1..sets.size { expect sets[i - 1] < sets[i] }
+}
+
 test "each bid wins as often as it says" {
   rivals = List.filled_by(75, i => Lot { seller: :barn, sets: [], rival_percent: 50 + i })
   expect Bid.all.map(bid => rivals.count(lot => lot.is_won_by(bid))) == [25, 50, 75]

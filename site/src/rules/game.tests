@@ -243,3 +243,9 @@ test "the morning's mending is too late for the night's booking" {
   game.hold_show()
   expect game.cash == 24 and game.stars == 0 and game.takings().total() == 33
 }
+
+// README.md's first day has to work whichever lots a first visit draws.
+test "the first morning's barn find is two sets, and a sure bid on it is affordable" (seed: Int) {
+  game = Game(seed)
+  expect game.lots[2].seller == :barn and game.lots[2].sets.size == 2 and game.can_bid(2, :sure)
+}
